@@ -1,0 +1,22 @@
+// A symmetric table whose rows are kept in one block of memory. It knows rows, and not stations.
+
+import ./shape { Shape }
+
+pub type Block { pub readonly shape: Shape, values: List<F64> }
+
+// Reserves a block of zeros.
+pub fn Block.new(take shape: Shape) -> Block {
+  values = List.filled(shape.slots(), 0.0)
+  Block { shape, values }
+}
+
+// Returns an entry of the lower triangle. One that has no slot is zero.
+pub fn Block.get(self, row: Int, column: Int) -> F64 {
+  if @shape.has_slot(row, column) { @values[@shape.slot(row, column)] } else { 0.0 }
+}
+
+pub fn Block.set(edit self, row: Int, column: Int, value: F64) {
+  require @shape.has_slot(row, column)
+
+  @values[@shape.slot(row, column)] = value
+}
