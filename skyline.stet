@@ -6,6 +6,7 @@
 pub module
 
 import ./block { Block }
+import ./ordering
 import ./shape { Link, Shape, lower }
 
 pub type Problem =
@@ -47,7 +48,8 @@ pub type Table {
   block: Block,
 }
 
-// Reserves a table of zeros. A tunnel may be listed more than once, and from either end.
+// Reserves a table of zeros, with the stations renumbered if that needs a smaller block than their
+// given order. A tunnel may be listed more than once, and from either end.
 pub fn Table.new(stations: [Text], tunnels: [(Text, Text)]) -> Table fails Problem {
   if stations.size > max_stations { fail :too_many_stations }
   var names = Set<Text>(), links = Set<Link>()
@@ -59,9 +61,12 @@ pub fn Table.new(stations: [Text], tunnels: [(Text, Text)]) -> Table fails Probl
   links.reserve(tunnels.size)
   for (a, b) in tunnels { links.add(tunnel_between(names, a, b)) }
 
-  row_of = List.filled_by(names.size, id => u32(id))
-  block = Block.new(Shape.covering(row_of, links.keys()))
-  Table { names, tunnels: links, row_of, block }
+  // Only the better layout gets a block, since the other's might not fit in memory.
+  link_list = links.keys()
+  given = Layout.new(List.filled_by(names.size, id => u32(id)), link_list)
+  layout = smaller_layout(names.size, link_list, given.shape.slots()) else given
+  Layout { row_of, shape } = take layout
+  Table { names, tunnels: links, row_of, block: Block.new(shape) }
 }
 
 // Returns the stations' names, in the order that they were given.
@@ -98,6 +103,20 @@ fn Table.writable_entry(self, a: Str, b: Str) -> (Int, Int) fails Problem {
   second = id_of(@names, b)
   if first != second and not @tunnels.has(link_of(first, second)) { fail :no_tunnel(a, b) }
   lower(@row_of[first], @row_of[second])
+}
+
+// A numbering of the stations, and the rows that it needs.
+type Layout { row_of: List<u32>, shape: Shape }
+
+fn Layout.new(take row_of: List<u32>, links: [Link]) -> Layout {
+  shape = Shape.covering(row_of, links)
+  Layout { row_of, shape }
+}
+
+// Renumbers the stations, and returns the result only if it has fewer slots than `slots_to_beat`.
+fn smaller_layout(stations: Size, links: [Link], slots_to_beat: Int) -> Layout? {
+  layout = Layout.new(ordering.reverse_cuthill_mckee(stations, links), links)
+  if layout.shape.slots() < slots_to_beat { layout } else { none }
 }
 
 fn id_of(names: Set<Text>, name: Str) -> u32 fails Problem {

@@ -40,3 +40,12 @@ test "only finite numbers are stored" {
   expect table.add("A", "A", F64.max_value()) fails :not_finite("A", "A")
   expect table.get("A", "A") == F64.max_value()
 }
+
+test "a new table is renumbered if that shrinks it" {
+  table = Table.new(["A", "C", "D", "B"], [("A", "B"), ("B", "C"), ("C", "D")])
+  expect table.usage().block_bytes == 8 * 7 and table.stations() == ["A", "C", "D", "B"]
+}
+
+test "a new table keeps the given order if renumbering only ties with it" {
+  expect Table.new(["A", "B", "C"], [("A", "B")]).row_of == [0, 1, 2]
+}

@@ -1,0 +1,46 @@
+import random
+import ./shape { Shape }
+
+fn links_of(pairs: [(u32, u32)]) -> List<Link> { pairs.map(((a, b)) => Link { a, b }) }
+
+fn slots_after_ordering(stations: Size, links: [Link]) -> Int {
+  Shape.covering(reverse_cuthill_mckee(stations, links), links).slots()
+}
+
+test "neighbors go from least linked to most, and the whole order is reversed" {
+  // The first sweep ends at 5. The one from there is no deeper, so it stands: 5 4 1, then 3 before
+  // 2, and then 0 and 6.
+  links = links_of([(0, 2), (2, 6), (2, 1), (1, 4), (1, 3), (4, 5)])
+  expect reverse_cuthill_mckee(7, links) == [1, 4, 2, 3, 5, 6, 0]
+}
+
+test "a shuffled line of stations gets two slots a row" (seed: u16) {
+  var ids = List.filled_by(50, id => u32(id)), rng = random.new(seed)
+  rng.shuffle(edit ids)
+  expect slots_after_ordering(50, List.filled_by(49, i => Link { a: ids[i], b: ids[i + 1] })) == 99
+}
+
+test "a junction comes after its branches, so that only its own row is long" {
+  expect slots_after_ordering(41, List.filled_by(40, i => Link { a: 0, b: u32(i + 1) })) == 81
+}
+
+test "a shuffled grid gets rows about as long as its short side" (seed: u16) {
+  var ids = List.filled_by(5 * 30, id => u32(id)), rng = random.new(seed), links = List<Link>()
+  rng.shuffle(edit ids)
+  for at, id in ids {
+    if at % 5 > 0 { links.push(Link { a: id, b: ids[at - 1] }) }
+    if at >= 5 { links.push(Link { a: id, b: ids[at - 5] }) }
+  }
+
+  // The levels are diagonals of 5 stations, and a link reaches back 4 to 6 places.
+  expect slots_after_ordering(ids.size, links) <= 7 * ids.size
+}
+
+type Id = u32 where it < 12
+
+test "each station gets a row of its own, however the survey is split up" (pairs: List<(Id, Id)>) {
+  row_of = reverse_cuthill_mckee(12, pairs.map(((a, b)) => Link { a, b }))
+  expect row_of.sorted() == List.filled_by(12, row => u32(row))
+}
+
+expect reverse_cuthill_mckee(0, []).is_empty()
