@@ -20,3 +20,21 @@ pub fn Block.set(edit self, row: Int, column: Int, value: F64) {
 
   @values[@shape.slot(row, column)] = value
 }
+
+// Adds a last row that has only a zero on its diagonal.
+pub fn Block.add_row(edit self) {
+  @shape.add_row()
+  @values.push(0.0)
+}
+
+// Gives a row more zeros at its left end, by sliding it and the later rows along the block.
+pub fn Block.widen(edit self, row: Int, extra: Size) {
+  require 0 <= row < @shape.rows(), extra <= @shape.first_column(row)
+
+  start = @shape.starts[row]
+  moved = @values.size - start
+  @values.grow_by(extra, 0.0)
+  @values.copy_items(start, start + extra, moved)
+  @values[start..start + extra].fill(0.0)
+  @shape.widen(row, extra)
+}

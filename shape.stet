@@ -44,3 +44,13 @@ pub fn Shape.slot(self, row: Int, column: Int) -> Int {
 
   @starts[row + 1] - 1 - (row - column)
 }
+
+// Adds a last row that has only its diagonal.
+pub fn Shape.add_row(edit self) { @starts.push(@slots() + 1) }
+
+// Gives a row more slots at its left end.
+pub fn Shape.widen(edit self, row: Int, extra: Size) {
+  require 0 <= row < @rows(), extra <= @first_column(row)
+
+  for later in row + 1..@starts.size { @starts[later] += extra }
+}

@@ -38,6 +38,11 @@ pub data Usage { block_bytes: Int, offset_bytes: Int }
 
 pub fn Usage.bytes(self) -> Int { @block_bytes + @offset_bytes }
 
+// How room was found for a new tunnel.
+pub type Decision = already_fits | widened | renumbered
+
+pub data Growth { decision: Decision, before: Usage, after: Usage }
+
 // A survey's equations, before they're solved.
 pub type Table {
   // A station's id is its position here, which never changes.
@@ -94,6 +99,34 @@ pub fn Table.add(edit self, a: Str, b: Str, amount: F64) fails Problem {
   value = @block.get(row, column) + amount
   if not value.is_finite() { fail :not_finite(a, b) }
   @block.set(row, column, value)
+}
+
+// Adds a station that no tunnel reaches yet.
+pub fn Table.add_station(edit self, name: Str) fails Problem {
+  id = @names.size
+  if id >= max_stations { fail :too_many_stations }
+  if not @names.add(name) { fail :duplicate_station(name) }
+  @row_of.push(u32(id))
+  @block.add_row()
+}
+
+// Makes room for a tunnel's entry, which starts at zero. A tunnel that's there already keeps its
+// own.
+pub fn Table.add_tunnel(edit self, a: Str, b: Str) -> Growth fails Problem {
+  link = tunnel_between(@names, a, b)
+  before = @usage()
+  decision = @make_room(link)
+  Growth { decision, before, after: @usage() }
+}
+
+fn Table.make_room(edit self, link: Link) -> Decision {
+  @tunnels.add(link)
+  (row, column) = lower(@row_of[link.a], @row_of[link.b])
+  extra = @block.shape.first_column(row) - column
+  if extra <= 0 { return :already_fits }
+
+  @block.widen(row, extra)
+  :widened
 }
 
 // A pair with no tunnel is refused even if it happens to have a slot, since another numbering could

@@ -49,3 +49,36 @@ test "a new table is renumbered if that shrinks it" {
 test "a new table keeps the given order if renumbering only ties with it" {
   expect Table.new(["A", "B", "C"], [("A", "B")]).row_of == [0, 1, 2]
 }
+
+test "a new tunnel widens its row, and the values stay where they were" {
+  var table = three_in_line()
+  table.set("A", "B", -0.0)
+  table.set("B", "C", 5e-324)
+  table.set("C", "C", 7.0)
+  table.add_station("D")
+
+  expect table.add_tunnel("A", "C") == Growth {
+    decision: :widened,
+    before: Usage { block_bytes: 48, offset_bytes: 40 },
+    after: Usage { block_bytes: 56, offset_bytes: 40 },
+  }
+
+  expect table.get("A", "B").bits() == 1 << 63 and table.get("B", "C").bits() == 1
+  expect table.get("C", "C") == 7.0 and table.get("A", "C") == 0.0 and table.get("D", "D") == 0.0
+}
+
+test "a tunnel inside a row's reach needs no more room" {
+  var table = Table.new(["A", "B", "C"], [("A", "B"), ("B", "C"), ("A", "C")])
+  table.set("A", "C", 4.0)
+  growth = table.add_tunnel("C", "A")
+  expect growth.decision == :already_fits and growth.after == growth.before
+  expect table.get("A", "C") == 4.0
+}
+
+test "a station or a tunnel that's refused adds nothing" {
+  var table = three_in_line()
+  expect table.add_station("B") fails :duplicate_station("B")
+  expect table.add_tunnel("B", "B") fails :tunnel_to_itself("B")
+  expect table.add_tunnel("B", "Z") fails :unknown_station("Z")
+  expect table == three_in_line()
+}
