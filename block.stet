@@ -1,6 +1,6 @@
 // A symmetric table whose rows are kept in one block of memory. It knows rows, and not stations.
 
-import ./shape { Shape }
+import ./shape { Link, Shape, lower }
 
 pub type Block { pub readonly shape: Shape, values: List<F64> }
 
@@ -37,4 +37,20 @@ pub fn Block.widen(edit self, row: Int, extra: Size) {
   @values.copy_items(start, start + extra, moved)
   @values[start..start + extra].fill(0.0)
   @shape.widen(row, extra)
+}
+
+// Returns a block of another shape, in which station s has moved from row from[s] to row to[s].
+// Only the diagonal and the links' entries are carried over, so all the others have to be zero.
+pub fn Block.reordered(self, take shape: Shape, from: [u32], to: [u32], links: [Link]) -> Block {
+  require from.size == to.size
+
+  var moved = Block.new(shape)
+  for station, row in to { moved.set(row, row, @get(from[station], from[station])) }
+  for link in links {
+    (old_row, old_column) = lower(from[link.a], from[link.b])
+    (row, column) = lower(to[link.a], to[link.b])
+    moved.set(row, column, @get(old_row, old_column))
+  }
+
+  moved
 }

@@ -51,6 +51,8 @@ pub type Table {
   tunnels: Set<Link>,
   row_of: List<u32>,
   block: Block,
+  // The slots that widening has added since a renumbering was last tried.
+  widened_by: Size = 0,
 }
 
 // Reserves a table of zeros, with the stations renumbered if that needs a smaller block than their
@@ -110,8 +112,8 @@ pub fn Table.add_station(edit self, name: Str) fails Problem {
   @block.add_row()
 }
 
-// Makes room for a tunnel's entry, which starts at zero. A tunnel that's there already keeps its
-// own.
+// Makes room for a tunnel's entry, which starts at zero unless the tunnel was there already. If its
+// ends are far apart, the stations are renumbered where that gives a smaller block than widening.
 pub fn Table.add_tunnel(edit self, a: Str, b: Str) -> Growth fails Problem {
   link = tunnel_between(@names, a, b)
   before = @usage()
@@ -125,8 +127,33 @@ fn Table.make_room(edit self, link: Link) -> Decision {
   extra = @block.shape.first_column(row) - column
   if extra <= 0 { return :already_fits }
 
+  if is_worth_trying(extra, @widened_by, @names.size, @block.shape.slots())
+      and @renumber_below(@block.shape.slots() + extra) {
+    return :renumbered
+  }
+
   @block.widen(row, extra)
+  @widened_by += extra
   :widened
+}
+
+// Trying a renumbering visits the whole survey, which is too slow to do for every short tunnel.
+// It's done for a distant one, or once the short ones have added up.
+fn is_worth_trying(extra: Int, widened_by: Int, stations: Int, slots: Int) -> Bool {
+  extra >= stations / 8 or widened_by + extra >= slots / 8
+}
+
+// Renumbers the stations if that shrinks the block, and returns whether it did.
+pub fn Table.renumber(edit self) -> ignorable Bool { @renumber_below(@block.shape.slots()) }
+
+fn Table.renumber_below(edit self, slots_to_beat: Int) -> Bool {
+  @widened_by = 0
+  links = @tunnels.keys()
+  layout = smaller_layout(@names.size, links, slots_to_beat) else return false
+  Layout { row_of, shape } = take layout
+  @block = @block.reordered(shape, @row_of, row_of, links)
+  @row_of = row_of
+  true
 }
 
 // A pair with no tunnel is refused even if it happens to have a slot, since another numbering could

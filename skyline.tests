@@ -67,7 +67,7 @@ test "a new tunnel widens its row, and the values stay where they were" {
   expect table.get("C", "C") == 7.0 and table.get("A", "C") == 0.0 and table.get("D", "D") == 0.0
 }
 
-test "a tunnel inside a row's reach needs no more room" {
+test "a tunnel that's added again keeps its entry" {
   var table = Table.new(["A", "B", "C"], [("A", "B"), ("B", "C"), ("A", "C")])
   table.set("A", "C", 4.0)
   growth = table.add_tunnel("C", "A")
@@ -81,4 +81,54 @@ test "a station or a tunnel that's refused adds nothing" {
   expect table.add_tunnel("B", "B") fails :tunnel_to_itself("B")
   expect table.add_tunnel("B", "Z") fails :unknown_station("Z")
   expect table == three_in_line()
+}
+
+// Stations named "0", "1" and so on, each joined to the next.
+fn line_of(size: Int) -> Table {
+  Table.new(List.filled_by(size, i => "{i}"), List.filled_by(size - 1, i => ("{i}", "{i + 1}")))
+}
+
+test "a tunnel inside a row's reach needs no more room" {
+  var table = line_of(100)
+  expect table.add_tunnel("50", "53").decision == :widened
+  growth = table.add_tunnel("51", "53")
+  expect growth.decision == :already_fits and growth.after == growth.before
+}
+
+test "a distant tunnel is widened for if renumbering would do no better" {
+  // A ring needs 3n - 3 slots either way.
+  var table = line_of(100)
+  growth = table.add_tunnel("0", "99")
+  expect growth.decision == :widened and growth.after.block_bytes == 8 * 297
+}
+
+test "a distant tunnel renumbers the stations if that beats widening" {
+  var table = line_of(100)
+  table.set("0", "1", 0.1)
+  table.add_station("portal")
+  growth = table.add_tunnel("portal", "0")
+  expect growth.decision == :renumbered and growth.after.block_bytes == 8 * 201
+  expect table.get("1", "0") == 0.1
+}
+
+test "short tunnels are widened for until they add up" {
+  var table = line_of(100), decisions = List<Decision>()
+  for spur in 0..5 {
+    table.add_station("spur {spur}")
+    decisions.push(table.add_tunnel("spur {spur}", "{93 + spur}").decision)
+  }
+
+  // Each adds 7 slots to some 200.
+  expect decisions[..4] == [:widened, :widened, :widened, :renumbered]
+}
+
+test "a renumbering on request is accepted only if it shrinks the block" {
+  var table = line_of(100)
+  table.add_station("spur")
+  _ = table.add_tunnel("spur", "95")
+  before = table.usage()
+  expect table.renumber() and table.usage().block_bytes < before.block_bytes
+
+  settled = copy table
+  expect not table.renumber() and table == settled
 }
