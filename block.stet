@@ -1,5 +1,6 @@
 // A symmetric table whose rows are kept in one block of memory. It knows rows, and not stations.
 
+import ./ldl
 import ./shape { Link, Shape, lower }
 
 pub type Block { pub readonly shape: Shape, values: List<F64> }
@@ -54,3 +55,16 @@ pub fn Block.reordered(self, take shape: Shape, from: [u32], to: [u32], links: [
 
   moved
 }
+
+// A block that has been overwritten by its factors.
+pub type Factored { pub readonly shape: Shape, factors: List<F64> }
+
+pub fn Block.factor(take self) -> Factored fails ldl.Breakdown {
+  Block { shape, values } = take self
+  var factors = values
+  ldl.factor(shape, edit factors)
+  Factored { shape, factors }
+}
+
+// Replaces a right side, given by row, with the solution.
+pub fn Factored.solve(self, edit x: [F64]) { ldl.solve(@shape, @factors, edit x) }

@@ -5,7 +5,7 @@
 
 pub module
 
-import ./block { Block }
+import ./block { Block, Factored }
 import ./ordering
 import ./shape { Link, Shape, lower }
 
@@ -16,6 +16,9 @@ pub type Problem =
   | tunnel_to_itself(Text)
   | no_tunnel(Text, Text)
   | not_finite(Text, Text)
+  | not_positive_definite(Text)
+  | right_side_not_finite(Text)
+  | overflow(Text)
 
 Problem is Shown {
   fn text(self) -> Text {
@@ -26,6 +29,10 @@ Problem is Shown {
       :tunnel_to_itself(name) => "a tunnel can't join {name} to itself"
       :no_tunnel(a, b) => "no tunnel joins {a} and {b}"
       :not_finite(a, b) => "the entry for {a} and {b} wouldn't be a finite number"
+      :not_positive_definite(name) =>
+        "the equations are singular or not positive definite at {name}"
+      :right_side_not_finite(name) => "the right side for {name} isn't a finite number"
+      :overflow(name) => "solving for {name} overflowed"
     }
   }
 }
@@ -156,6 +163,18 @@ fn Table.renumber_below(edit self, slots_to_beat: Int) -> Bool {
   true
 }
 
+// Overwrites the block with its factors, which uses the table up. A caller that goes on using the
+// table has a copy factored instead. It fails if part of the survey isn't tied to a fixed station.
+pub fn Table.factor(take self) -> Factors fails Problem {
+  Table { names, row_of, block, .. } = take self
+  factored = block.factor() catch breakdown {
+    id = row_of.find(u32(breakdown.row)) else panic("every row has a station")
+    fail :not_positive_definite(names.key_at(id))
+  }
+
+  Factors { names, row_of, block: factored }
+}
+
 // A pair with no tunnel is refused even if it happens to have a slot, since another numbering could
 // take that slot away.
 fn Table.writable_entry(self, a: Str, b: Str) -> (Int, Int) fails Problem {
@@ -163,6 +182,45 @@ fn Table.writable_entry(self, a: Str, b: Str) -> (Int, Int) fails Problem {
   second = id_of(@names, b)
   if first != second and not @tunnels.has(link_of(first, second)) { fail :no_tunnel(a, b) }
   lower(@row_of[first], @row_of[second])
+}
+
+// A factored table, which can solve any number of right sides, such as east, north and height.
+pub type Factors { names: Set<Text>, row_of: List<u32>, block: Factored }
+
+// Returns the stations' names, in the order that they were given.
+pub fn Factors.stations(self) -> List<Text> { @names.keys() }
+
+pub fn Factors.usage(self) -> Usage { usage_of(@block.shape) }
+
+// Returns every station's unknown. A station that's left out of the right side has a zero there.
+pub fn Factors.solve(self, right_side: Map<Text, F64>) -> Map<Text, F64> fails Problem {
+  var values = List.filled(@names.size, 0.0)
+  for name, value in right_side { values[id_of(@names, name)] = value }
+  @solve_in_order(edit values)
+
+  var answers = Map<Text, F64>()
+  answers.reserve(values.size)
+  for id, value in values { answers[@names.key_at(id)] = value }
+  answers
+}
+
+// Replaces a right side with the unknowns, both in the order of `stations`. It looks up no names,
+// so it's faster than `solve`. If it fails, the values are left as they were.
+pub fn Factors.solve_in_order(self, edit values: [F64]) fails Problem {
+  require values.size == @names.size
+
+  if values.find_where(value => not value.is_finite()) is some(id) {
+    fail :right_side_not_finite(@names.key_at(id))
+  }
+
+  var by_row = List.filled(values.size, 0.0)
+  for id, row in @row_of { by_row[row] = values[id] }
+  @block.solve(edit by_row)
+  if @row_of.find_where(row => not by_row[row].is_finite()) is some(id) {
+    fail :overflow(@names.key_at(id))
+  }
+
+  for id, row in @row_of { values[id] = by_row[row] }
 }
 
 // A numbering of the stations, and the rows that it needs.

@@ -1,0 +1,102 @@
+import random
+import skyline { Table }
+
+fn pair(own: F64, shared: F64) -> Table {
+  var table = Table.new(["A", "B"], [("A", "B")])
+  table.set("A", "A", own)
+  table.set("B", "B", own)
+  table.set("A", "B", shared)
+  table
+}
+
+test "answers come back under the stations' names" {
+  factors = pair(2.0, -1.0).factor()
+  expect factors.solve(Map.of_pairs([("B", 3.0)])).entry_list().map(e => (e.key, e.value))
+    == [("A", 1.0), ("B", 2.0)]
+
+  var values = [3.0, 0.0]
+  factors.solve_in_order(edit values)
+  expect values == [2.0, 1.0] and factors.stations() == ["A", "B"]
+}
+
+test "a table that's still in use isn't spoiled by solving" {
+  table = pair(2.0, -1.0)
+  expect table.factor().usage() == table.usage()
+  expect table.get("B", "B") == 2.0 and table.get("A", "B") == -1.0
+}
+
+test "an empty table has an empty answer" {
+  expect Table.new([], []).factor().solve(Map()).is_empty()
+}
+
+test "equations that aren't positive definite are refused" {
+  expect pair(1.0, -1.0).factor() fails :not_positive_definite(_)
+  expect pair(1.0, 2.0).factor() fails :not_positive_definite(_)
+  expect pair(1e-300, 1e300).factor() fails :not_positive_definite(_)
+
+  var table = pair(2.0, -1.0)
+  table.add_station("lost")
+  expect table.factor() fails :not_positive_definite("lost")
+}
+
+test "a bad right side is refused, and left as it was" {
+  factors = pair(2e-300, -1e-300).factor()
+  expect factors.solve(Map.of_pairs([("Z", 1.0)])) fails :unknown_station("Z")
+  expect factors.solve(Map.of_pairs([("B", F64.nan())])) fails :right_side_not_finite("B")
+
+  var values = [1e300, 1e300]
+  expect factors.solve_in_order(edit values) fails :overflow("A")
+  expect values == [1e300, 1e300]
+}
+
+// Gaussian elimination on a full square whose last column is the right side.
+fn plain_solve(take rows: List<List<F64>>) -> List<F64> {
+  size = rows.size
+  for pivot in 0..size {
+    for row in pivot + 1..size {
+      ratio = rows[row][pivot] / rows[pivot][pivot]
+      for column in pivot..=size { rows[row][column] -= ratio * rows[pivot][column] }
+    }
+  }
+
+  var x = List.filled(size, 0.0)
+  for row in reverse 0..size {
+    var rest = rows[row][size]
+    for column in row + 1..size { rest -= rows[row][column] * x[column] }
+    x[row] = rest / rows[row][row]
+  }
+
+  x
+}
+
+type Stations = Int where 1 <= it <= 60
+
+test "a survey that grew at random has the answers of a full square" (size: Stations, seed: u16) {
+  var rng = random.new(seed), table = Table.new([], [])
+  var square = List.filled(size, List.filled(size + 1, 0.0)), right_side = Map<Text, F64>()
+  links_each = rng.between(1, 4)
+  for a in 0..size {
+    table.add_station("{a}")
+    table.set("{a}", "{a}", 0.5)
+    square[a][a] = 0.5
+    square[a][size] = rng.float() * 200.0 - 100.0
+    right_side["{a}"] = square[a][size]
+    for _ in 0..links_each {
+      b = rng.below(a + 1)
+      if b == a { continue }
+      _ = table.add_tunnel("{a}", "{b}")
+      shared = rng.float() * 8.0 - 4.0
+      for (i, j, amount) in [(a, b, shared), (a, a, shared.abs()), (b, b, shared.abs())] {
+        table.add("{i}", "{j}", amount)
+        square[i][j] += amount
+        square[j][i] = square[i][j]
+      }
+    }
+  }
+
+  usage = table.usage()
+  factors = table.factor()
+  answers = factors.solve(right_side)
+  expect factors.usage() == usage and answers.size == size
+  for a, expected in plain_solve(square) { expect (answers["{a}"] - expected).abs() < 1e-10 }
+}
