@@ -59,10 +59,10 @@ pub fn Block.reordered(self, take shape: Shape, from: [u32], to: [u32], links: [
 // A block that has been overwritten by its factors.
 pub type Factored { pub readonly shape: Shape, factors: List<F64> }
 
-pub fn Block.factor(take self) -> Factored fails ldl.Breakdown {
+pub fn Block.factor(take self, max_condition: F64) -> Factored fails ldl.Breakdown {
   Block { shape, values } = take self
   var factors = values
-  ldl.factor(shape, edit factors)
+  ldl.factor(shape, edit factors, max_condition)
   Factored { shape, factors }
 }
 

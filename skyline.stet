@@ -30,7 +30,7 @@ Problem is Shown {
       :no_tunnel(a, b) => "no tunnel joins {a} and {b}"
       :not_finite(a, b) => "the entry for {a} and {b} wouldn't be a finite number"
       :not_positive_definite(name) =>
-        "the equations are singular or not positive definite at {name}"
+        "the equations aren't positive definite at {name}, or are singular to within max_condition"
       :right_side_not_finite(name) => "the right side for {name} isn't a finite number"
       :overflow(name) => "solving for {name} overflowed"
     }
@@ -165,9 +165,14 @@ fn Table.renumber_below(edit self, slots_to_beat: Int) -> Bool {
 
 // Overwrites the block with its factors, which uses the table up. A caller that goes on using the
 // table has a copy factored instead. It fails if part of the survey isn't tied to a fixed station.
-pub fn Table.factor(take self) -> Factors fails Problem {
+//
+// A table counts as singular if it's seen to magnify errors more than max_condition times. An F64
+// has about 16 digits, so beyond the default, an answer would be mostly rounding error.
+pub fn Table.factor(take self, max_condition: F64 = 1e14) -> Factors fails Problem {
+  require max_condition >= 1.0
+
   Table { names, row_of, block, .. } = take self
-  factored = block.factor() catch breakdown {
+  factored = block.factor(max_condition) catch breakdown {
     id = row_of.find(u32(breakdown.row)) else panic("every row has a station")
     fail :not_positive_definite(names.key_at(id))
   }

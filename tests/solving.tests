@@ -100,3 +100,48 @@ test "a survey that grew at random has the answers of a full square" (size: Stat
   expect factors.usage() == usage and answers.size == size
   for a, expected in plain_solve(square) { expect (answers["{a}"] - expected).abs() < 1e-10 }
 }
+
+fn add_leg(edit table: Table, a: Str, b: Str, weight: F64) {
+  _ = table.add_tunnel(a, b)
+  table.add(a, a, weight)
+  table.add(b, b, weight)
+  table.add(a, b, -weight)
+}
+
+// Adds stations that are joined only to one another, by legs of very different weights.
+fn add_part(edit table: Table, prefix: Str, size: Int, edit rng: random.Rng) {
+  for a in 0..size {
+    table.add_station("{prefix}{a}")
+    for _ in 0..min(a, 2) {
+      add_leg(edit table, "{prefix}{a}", "{prefix}{rng.below(a)}", F64(10).pow(rng.float() * 6.0))
+    }
+  }
+}
+
+// The last pivot of such a part is a rounding error, which is positive about half of the time.
+test "a part with no fixed station is refused, and named" (size: Stations, seed: u16) {
+  var rng = random.new(seed), table = Table.new([], [])
+  add_part(edit table, "fixed ", 20, edit rng)
+  table.add("fixed 0", "fixed 0", 1.0)
+  add_part(edit table, "adrift ", size, edit rng)
+
+  var refusal: skyline.Problem? = none
+  { _ = table.factor() } catch problem { refusal = problem }
+  expect refusal is some(:not_positive_definite(name)) and name.starts_with("adrift")
+
+  add_leg(edit table, "adrift 0", "fixed 7", 1.0)
+  expect table.factor() succeeds
+}
+
+test "equations that are singular but for rounding are refused, whatever their signs" {
+  shared = each(1.0, -1.0) * (1.0 - F64.epsilon())
+  expect pair(1.0, shared).factor() fails :not_positive_definite(_)
+  expect pair(1.0, shared).factor(max_condition: F64.infinity()) succeeds
+}
+
+test "units and heavy weights on fixed stations don't make a table look singular" {
+  unit = each(1e-200, 1.0, 1e200)
+  var table = pair(unit, -unit)
+  table.add("A", "A", 1e30 * unit)
+  expect table.factor().solve(Map.of_pairs([("B", unit)]))["B"].is_near(1.0, 1e-12)
+}
