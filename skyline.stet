@@ -7,6 +7,7 @@ pub module
 
 import ./block { Block, Factored }
 import ./ordering
+import ./pace { Pace }
 import ./shape { Link, Shape, lower }
 
 pub type Problem =
@@ -58,8 +59,7 @@ pub type Table {
   tunnels: Set<Link>,
   row_of: List<u32>,
   block: Block,
-  // The slots that widening has added since a renumbering was last tried.
-  widened_by: Size = 0,
+  pace: Pace = Pace.new(),
 }
 
 // Reserves a table of zeros, with the stations renumbered if that needs a smaller block than their
@@ -129,32 +129,25 @@ pub fn Table.add_tunnel(edit self, a: Str, b: Str) -> Growth fails Problem {
 }
 
 fn Table.make_room(edit self, link: Link) -> Decision {
-  @tunnels.add(link)
+  if @tunnels.add(link) { @pace.note_tunnel() }
   (row, column) = lower(@row_of[link.a], @row_of[link.b])
   extra = @block.shape.first_column(row) - column
   if extra <= 0 { return :already_fits }
 
-  if is_worth_trying(extra, @widened_by, @names.size, @block.shape.slots())
-      and @renumber_below(@block.shape.slots() + extra) {
-    return :renumbered
-  }
+  slots = @block.shape.slots()
+  is_worth_trying = @pace.is_worth_trying(extra, slots, @names.size, @tunnels.size)
+  if is_worth_trying and @renumber_below(slots + extra) { return :renumbered }
 
   @block.widen(row, extra)
-  @widened_by += extra
+  @pace.note_widening(extra)
   :widened
-}
-
-// Trying a renumbering visits the whole survey, which is too slow to do for every short tunnel.
-// It's done for a distant one, or once the short ones have added up.
-fn is_worth_trying(extra: Int, widened_by: Int, stations: Int, slots: Int) -> Bool {
-  extra >= stations / 8 or widened_by + extra >= slots / 8
 }
 
 // Renumbers the stations if that shrinks the block, and returns whether it did.
 pub fn Table.renumber(edit self) -> ignorable Bool { @renumber_below(@block.shape.slots()) }
 
 fn Table.renumber_below(edit self, slots_to_beat: Int) -> Bool {
-  @widened_by = 0
+  @pace.note_try(@tunnels.size)
   links = @tunnels.keys()
   layout = smaller_layout(@names.size, links, slots_to_beat) else return false
   Layout { row_of, shape } = take layout

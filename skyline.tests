@@ -111,15 +111,31 @@ test "a distant tunnel renumbers the stations if that beats widening" {
   expect table.get("1", "0") == 0.1
 }
 
-test "short tunnels are widened for until they add up" {
-  var table = line_of(100), decisions = List<Decision>()
-  for spur in 0..5 {
-    table.add_station("spur {spur}")
-    decisions.push(table.add_tunnel("spur {spur}", "{93 + spur}").decision)
+test "short tunnels are widened for until they've doubled the block" {
+  var table = line_of(100), spurs = 0
+  loop {
+    table.add_station("spur {spurs}")
+    growth =
+      table.add_tunnel("spur {spurs}", if spurs < 7 { "{93 + spurs}" } else { "spur {spurs - 7}" })
+    spurs += 1
+    if growth.decision is not :widened { break }
   }
 
-  // Each adds 7 slots to some 200.
-  expect decisions[..4] == [:widened, :widened, :widened, :renumbered]
+  // Each spur is a diagonal and 7 slots of widening, on top of the line's 199.
+  expect spurs == 34
+}
+
+test "digging at both ends of a line doesn't renumber it for every tunnel" {
+  var table = line_of(400), ends: List<Text> = ["0", "399"], renumberings = 0
+  for step in 0..400 {
+    table.add_station("new {step}")
+    growth = table.add_tunnel(ends[step % 2], "new {step}")
+    ends[step % 2] = "new {step}"
+    if growth.decision is :renumbered { renumberings += 1 }
+    expect growth.after.block_bytes <= 2 * 8 * 2 * (401 + step)
+  }
+
+  expect 1 <= renumberings <= 40
 }
 
 test "a renumbering on request is accepted only if it shrinks the block" {
@@ -130,5 +146,5 @@ test "a renumbering on request is accepted only if it shrinks the block" {
   expect table.renumber() and table.usage().block_bytes < before.block_bytes
 
   settled = copy table
-  expect not table.renumber() and table == settled
+  expect not table.renumber() and table.row_of == settled.row_of and table.block == settled.block
 }
