@@ -1,0 +1,118 @@
+// Times large surveys, and fails if one doesn't give back the heights that it was made from.
+// Its optional argument is the number of stations in the largest, from 1,000 up.
+
+import random
+import skyline { Table }
+
+// Tunnels are pairs of positions in a list of stations.
+data Mine { title: Text, stations: Int, tunnels: List<(Int, Int)> }
+
+data NotAStationCount {}
+data WrongAnswer { title: Text, error: F64 }
+
+fn room_and_pillar(width: Int, length: Int) -> Mine {
+  var tunnels = List<(Int, Int)>()
+  for at in 0..width * length {
+    if at % width > 0 { tunnels.push((at - 1, at)) }
+    if at >= width { tunnels.push((at - width, at)) }
+  }
+
+  Mine { title: "grid {width} wide", stations: width * length, tunnels }
+}
+
+// Long drifts that branch off one another, with a crosscut now and then.
+fn drifts(stations: Int, edit rng: random.Rng) -> Mine {
+  var tunnels = List<(Int, Int)>()
+  for at in 1..stations {
+    earlier = at - 1 - rng.below(min(at, 2000))
+    tunnels.push((if rng.chance(0.02) { earlier } else { at - 1 }, at))
+    if rng.chance(0.005) { tunnels.push((earlier, at)) }
+  }
+
+  Mine { title: "drifts", stations, tunnels }
+}
+
+fn lap(edit start: MonotonicTime) -> Int {
+  now = Clock.monotonic()
+  (now - replace(edit start, now)).ms()
+}
+
+// Declares the whole mine at once, with its stations in no useful order.
+fn declare(mine: Mine, names: [Text], edit rng: random.Rng) -> Table {
+  var shuffled = copy names
+  rng.shuffle(edit shuffled)
+  Table.new(shuffled, mine.tunnels.map(((a, b)) => (names[a], names[b])))
+}
+
+// Adds each station and tunnel as it's dug.
+fn dig(mine: Mine, names: [Text]) -> Table {
+  var table = Table.new([names[0]], []), known = 1
+  for (a, b) in mine.tunnels {
+    if b == known {
+      table.add_station(names[b])
+      known += 1
+    }
+
+    _ = table.add_tunnel(names[a], names[b])
+  }
+
+  table
+}
+
+fn height_of(station: Int) -> F64 { F64(station % 1000) }
+
+fn run(mine: Mine, is_dug: Bool, edit rng: random.Rng) {
+  names = List.filled_by(mine.stations, at => "S{at}")
+  var sums = List.filled(mine.stations, 0.0), start = Clock.monotonic()
+  var table = if is_dug { dig(mine, names) } else { declare(mine, names, edit rng) }
+  building = lap(edit start)
+
+  table.set(names[0], names[0], 1.0)
+  for (a, b) in mine.tunnels {
+    table.add(names[a], names[a], 1.0)
+    table.add(names[b], names[b], 1.0)
+    table.add(names[a], names[b], -1.0)
+    sums[a] -= height_of(b) - height_of(a)
+    sums[b] += height_of(b) - height_of(a)
+  }
+
+  right_side = Map.of(List.filled_by(mine.stations, at => at), at => (names[at], sums[at]))
+  filling = lap(edit start)
+  factors = table.factor()
+  factoring = lap(edit start)
+  heights = factors.solve(right_side)
+  solving = lap(edit start)
+
+  var error = 0.0
+  for at, name in names { error = max(error, (heights[name] - height_of(at)).abs()) }
+  Console.print(
+    "{mine.title}, {if is_dug { "dug" } else { "declared" }}: {mine.stations} stations, "
+      + "{factors.usage().bytes() / 1_000_000} MB, build {building} ms, fill {filling} ms, "
+      + "factor {factoring} ms, solve {solving} ms, error {error.to_fixed(9)}"
+  )
+
+  if not error < 0.001 { fail WrongAnswer { title: mine.title, error } }
+}
+
+fn stations_from_arguments() -> Int? {
+  match Env.args() {
+    [] => 200_000
+    [argument] if argument.to_int() is some(stations) and stations >= 1000 => stations
+    else => none
+  }
+}
+
+fn main() {
+  stations = stations_from_arguments() else fail NotAStationCount {}
+  var rng = random.new(1)
+  mines = [
+    room_and_pillar(2, stations / 2),
+    room_and_pillar(20, stations / 20),
+    room_and_pillar(300, stations / 1000),
+    drifts(stations, edit rng),
+  ]
+
+  for mine in mines {
+    for is_dug in [false, true] { run(mine, is_dug, edit rng) }
+  }
+}
