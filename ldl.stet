@@ -32,8 +32,104 @@ fn check_condition(shape: Shape, factors: [F64], scales: [F64], max_condition: F
   }
 }
 
+// Long rows are factored several at a time, one in each lane, so that each row above is read once
+// for all of them.
+const lanes = 16
+
+// One column of those rows.
+type Lanes = [F64; lanes]
+
 simd fn eliminate(shape: Shape, edit values: [F64]) fails Breakdown {
-  for row in 0..shape.rows() { factor_row(shape, edit values, row) }
+  var panel = List<Lanes>()
+  for top in 0..shape.rows() by lanes {
+    if panel_left_edge(shape, top) is some(left) {
+      factor_panel(shape, edit values, top, left, edit panel)
+    } else {
+      for row in top..min(top + lanes, shape.rows()) { factor_row(shape, edit values, row) }
+    }
+  }
+}
+
+// Returns the first column of the rows from `top`, if they're worth factoring together. They have
+// to fill a quarter of their rectangle, which bounds both the wasted work and the panel's memory.
+inline fn panel_left_edge(shape: Shape, top: Int) -> Int? {
+  end = top + lanes
+  if end > shape.rows() { return none }
+  var left = top
+  for row in top..end { left = min(left, shape.first_column(row)) }
+  slots = shape.starts[end] - shape.starts[top]
+  if 4 * slots >= lanes * (end - left) { left } else { none }
+}
+
+// Factors the rows from `top` together. Item k of the panel is their column left + k.
+inline fn factor_panel(
+  shape: Shape,
+  edit values: [F64],
+  top: Int,
+  left: Int,
+  edit panel: List<Lanes>,
+) fails Breakdown {
+  panel.clear()
+  panel.grow_by(top + lanes - left, [0.0; lanes])
+  for lane in 0..lanes {
+    row = top + lane
+    offset = shape.first_column(row) - left
+    for k, value in values[shape.starts[row]..shape.starts[row + 1]] {
+      panel[offset + k][lane] = value
+    }
+  }
+
+  for column in left..top {
+    reduce_column(edit panel[..=column - left], off_diagonal(shape, values, column))
+  }
+
+  // The last columns need the panel's own rows of L, so each is written back first.
+  for lane in 0..lanes {
+    row = top + lane
+    first = shape.first_column(row)
+    start = shape.starts[row]
+    for column in first..row {
+      values[start + (column - first)] =
+        panel[column - left][lane] / pivot_of(shape, values, column)
+    }
+
+    reduce_column(edit panel[..=row - left], off_diagonal(shape, values, row))
+    pivot = panel[row - left][lane]
+    if not pivot > 0.0 { fail Breakdown { row } }
+    values[start + (row - first)] = pivot
+  }
+}
+
+// Turns the panel's last column into one of L D, given the row of L that has the same number.
+inline fn reduce_column(edit panel: [Lanes], entries: [F64]) {
+  require panel.size > 0
+
+  last = panel.size - 1
+  shared = min(entries.size, last)
+  columns = panel[last - shared..last]
+  multipliers = entries[entries.size - shared..]
+
+  // With two sums, each multiply-add needn't wait for the one before.
+  var even = [0.0; lanes], odd = [0.0; lanes], k = 0
+  while k + 2 <= shared {
+    for lane in 0..lanes {
+      even[lane] = columns[k][lane].mul_add(multipliers[k], even[lane])
+    }
+
+    for lane in 0..lanes {
+      odd[lane] = columns[k + 1][lane].mul_add(multipliers[k + 1], odd[lane])
+    }
+
+    k += 2
+  }
+
+  if k < shared {
+    for lane in 0..lanes {
+      even[lane] = columns[k][lane].mul_add(multipliers[k], even[lane])
+    }
+  }
+
+  for lane in 0..lanes { panel[last][lane] -= even[lane] + odd[lane] }
 }
 
 // Factors a row, given that those above it are done.

@@ -1,0 +1,81 @@
+import ./shape { Link }
+
+type Rows = Int where 1 <= it <= 70
+
+// A skyline with rows of up to `reach` slots, and now and then a much longer one.
+fn any_shape(rows: Int, reach: Int, edit rng: random.Rng) -> Shape {
+  var links = List<Link>()
+  for row in 0..rows {
+    back = rng.below(if rng.chance(0.05) { row + 1 } else { min(row + 1, reach) })
+    links.push(Link { a: u32(row), b: u32(row - back) })
+  }
+
+  Shape.covering(List.filled_by(rows, row => u32(row)), links)
+}
+
+// The diagonal outweighs the rest of its row, so the table is positive definite.
+fn any_values(shape: Shape, edit rng: random.Rng) -> List<F64> {
+  var values = List.filled_by(shape.slots(), _ => rng.float() * 2.0 - 1.0)
+  for row in 0..shape.rows() { values[shape.slot(row, row)] += F64(shape.rows() + 1) }
+  values
+}
+
+fn full_triangle(shape: Shape, values: [F64]) -> List<List<F64>> {
+  List.filled_by(shape.rows(), row => List.filled_by(row + 1, column => {
+    if shape.has_slot(row, column) { values[shape.slot(row, column)] } else { 0.0 }
+  }))
+}
+
+// The textbook's L D L', which knows nothing of skylines.
+fn plain_factor(take a: List<List<F64>>) -> List<List<F64>> {
+  for i in 0..a.size {
+    for j in 0..=i {
+      for k in 0..j { a[i][j] -= a[i][k] * a[j][k] * a[k][k] }
+      if j < i { a[i][j] /= a[j][j] }
+    }
+  }
+
+  a
+}
+
+test "the factors are a full triangle's, which fills nothing outside the skyline" (
+  rows: Rows,
+  reach: Rows,
+  seed: u64,
+) {
+  var rng = random.new(seed)
+  shape = any_shape(rows, reach, edit rng)
+  var values = any_values(shape, edit rng)
+  expected = plain_factor(full_triangle(shape, values))
+  factor(shape, edit values, 1e14)
+  for row, entries in expected {
+    for column, entry in entries {
+      if shape.has_slot(row, column) {
+        expect (values[shape.slot(row, column)] - entry).abs() < 1e-12
+      } else {
+        expect entry == 0.0
+      }
+    }
+  }
+}
+
+test "a bad pivot is found in any lane of a panel, and after the last panel" {
+  var rng = random.new(1)
+  shape = Shape.covering(
+    List.filled_by(35, row => u32(row)),
+    List.filled_by(35, row => Link { a: u32(row), b: 0 }),
+  )
+
+  expect panel_left_edge(shape, 0) == 0 and panel_left_edge(shape, 16) == 0
+  row = each(0..35)
+  var values = any_values(shape, edit rng)
+  values[shape.slot(row, row)] = 0.0
+  var found: Int? = none
+  factor(shape, edit values, 1e14) catch breakdown { found = breakdown.row }
+  expect found == row
+}
+
+test "one long row among short ones doesn't get a panel" {
+  shape = Shape.covering(List.filled_by(64, row => u32(row)), [Link { a: 63, b: 0 }])
+  expect panel_left_edge(shape, 48) is none
+}
