@@ -4,9 +4,15 @@ import ./ldl
 import ./shape { Link, Shape, lower }
 
 pub type Block { pub readonly shape: Shape, values: List<F64> }
+  claim @values.size == @shape.slots()
 
 // Reserves a block of zeros.
 pub fn Block.new(take shape: Shape) -> Block {
+  claim identical(result.shape, old shape)
+  claim every row: Int {
+    every column: Int { identical(result.get(row, column), 0.0) }
+  }
+
   values = List.filled(shape.slots(), 0.0)
   Block { shape, values }
 }
@@ -19,11 +25,21 @@ pub fn Block.get(self, row: Int, column: Int) -> F64 {
 pub fn Block.set(edit self, row: Int, column: Int, value: F64) {
   require @shape.has_slot(row, column)
 
+  claim identical(@shape, old @shape)
+  claim every r: Int {
+    every c: Int {
+      identical(@get(r, c), if r == row and c == column { value } else { (old self).get(r, c) })
+    }
+  }
+
   @values[@shape.slot(row, column)] = value
 }
 
 // Adds a last row that has only a zero on its diagonal.
 pub fn Block.add_row(edit self) {
+  claim @shape.rows() == (old @shape).rows() + 1 and @shape.slots() == (old @shape).slots() + 1
+  claim @extends(old self)
+
   @shape.add_row()
   @values.push(0.0)
 }
@@ -31,6 +47,10 @@ pub fn Block.add_row(edit self) {
 // Gives a row more zeros at its left end, by sliding it and the later rows along the block.
 pub fn Block.widen(edit self, row: Int, extra: Size) {
   require 0 <= row < @shape.rows(), extra <= @shape.first_column(row)
+
+  claim @shape.rows() == (old @shape).rows() and @shape.slots() == (old @shape).slots() + extra
+  claim @shape.first_column(row) == (old @shape).first_column(row) - extra
+  claim @extends(old self)
 
   start = @shape.starts[row]
   moved = @values.size - start
@@ -68,3 +88,13 @@ pub fn Block.factor(take self, max_condition: F64) -> Factored fails ldl.Breakdo
 
 // Replaces a right side, given by row, with the solution.
 pub fn Factored.solve(self, edit x: [F64]) { ldl.solve(@shape, @factors, edit x) }
+
+// Whether every entry is as it was in an earlier block, and still has a slot if it had one there.
+pub spec fn Block.extends(self, earlier: Block) -> Bool {
+  every row: Int {
+    every column: Int {
+      identical(@get(row, column), earlier.get(row, column))
+        and (@shape.has_slot(row, column) or not earlier.shape.has_slot(row, column))
+    }
+  }
+}

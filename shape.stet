@@ -8,18 +8,43 @@ pub data Link { a: u32, b: u32 }
 
 // Row r is the slots starts[r]..starts[r + 1].
 pub type Shape { pub readonly starts: List<Size> }
+  claim @starts.size > 0 and @starts[0] == 0
+  // A row has its diagonal, and doesn't reach past column 0.
+  claim every row in 0..@starts.size - 1 { 1 <= @starts[row + 1] - @starts[row] <= row + 1 }
+  // No two rows overlap.
+  claim every later in 0..@starts.size {
+    every row in 0..later { @starts[row] < @starts[later] }
+  }
 
 // Returns the smallest shape that has a slot for each link, if station s is given row row_of[s].
 pub fn Shape.covering(row_of: [u32], links: [Link]) -> Shape {
+  claim result.rows() == row_of.size
+  claim every link in links { result.covers(row_of, link) }
+
   // Each item after the first holds a row's length, until they're added up.
   var starts = List<Size>.filled(row_of.size + 1, 1)
-  for link in links {
+  for at, link in links {
+    invariant starts.size == row_of.size + 1
+    invariant every row in 0..row_of.size { 1 <= starts[row + 1] <= row + 1 }
+    invariant every done in 0..at { is_long_enough(starts, row_of, links[done]) }
+
     (row, column) = lower(row_of[link.a], row_of[link.b])
     starts[row + 1] = max(starts[row + 1], row - column + 1)
   }
 
   starts[0] = 0
-  for row in 0..row_of.size { starts[row + 1] += starts[row] }
+  spec lengths = starts
+  for row in 0..row_of.size {
+    invariant starts.size == lengths.size and starts[0] == 0
+    invariant every done in 0..row { starts[done + 1] - starts[done] == lengths[done + 1] }
+    invariant every later in row + 1..starts.size { starts[later] == lengths[later] }
+    invariant every later in 0..=row {
+      every done in 0..later { starts[done] < starts[later] }
+    }
+
+    starts[row + 1] += starts[row]
+  }
+
   Shape { starts }
 }
 
@@ -46,11 +71,63 @@ pub fn Shape.slot(self, row: Int, column: Int) -> Int {
 }
 
 // Adds a last row that has only its diagonal.
-pub fn Shape.add_row(edit self) { @starts.push(@slots() + 1) }
+pub fn Shape.add_row(edit self) {
+  claim @starts == old @starts + [(old self).slots() + 1]
+
+  @starts.push(@slots() + 1)
+}
 
 // Gives a row more slots at its left end.
 pub fn Shape.widen(edit self, row: Int, extra: Size) {
   require 0 <= row < @rows(), extra <= @first_column(row)
 
-  for later in row + 1..@starts.size { @starts[later] += extra }
+  claim @starts.size == old @starts.size
+  claim every r in 0..@starts.size {
+    @starts[r] == (old @starts)[r] + if r > row { extra } else { 0 }
+  }
+
+  for later in row + 1..@starts.size {
+    invariant @starts.size == old @starts.size
+    invariant every r in 0..@starts.size {
+      @starts[r] == (old @starts)[r] + if row < r < later { extra } else { 0 }
+    }
+
+    @starts[later] += extra
+  }
+}
+
+// Whether a link's entry has a slot, if station s is given row row_of[s].
+pub spec fn Shape.covers(self, row_of: [u32], link: Link) -> Bool {
+  link.a < row_of.size
+    and link.b < row_of.size
+    and @has_slot(max(row_of[link.a], row_of[link.b]), min(row_of[link.a], row_of[link.b]))
+}
+
+spec fn is_long_enough(lengths: [Size], row_of: [u32], link: Link) -> Bool {
+  if link.a >= row_of.size or link.b >= row_of.size { return false }
+  row = max(row_of[link.a], row_of[link.b])
+  row + 1 < lengths.size and lengths[row + 1] > row - min(row_of[link.a], row_of[link.b])
+}
+
+// Eliminating a pivot fills the entry between any two later rows that reach its column. That entry
+// has a slot, so by induction every entry that solving fills has one.
+pub proof fn fill_has_a_slot(shape: Shape, pivot: Size, row: Size, column: Size) {
+  require pivot < column <= row, shape.has_slot(row, pivot), shape.has_slot(column, pivot)
+
+  claim shape.has_slot(row, column)
+}
+
+// Each entry that has a slot has its own, inside the block.
+pub proof fn slots_are_apart(
+  shape: Shape,
+  row: Size,
+  column: Size,
+  other_row: Size,
+  other_column: Size,
+) {
+  require shape.has_slot(row, column), shape.has_slot(other_row, other_column)
+
+  claim 0 <= shape.slot(row, column) < shape.slots()
+  claim (shape.slot(row, column) == shape.slot(other_row, other_column))
+    == (row == other_row and column == other_column)
 }
