@@ -1,7 +1,7 @@
 // A symmetric table whose rows are kept in one block of memory. It knows rows, and not stations.
 
 import ./ldl
-import ./shape { Link, Shape, lower }
+import ./shape { Link, Shape, is_numbering, lower }
 
 pub type Block { pub readonly shape: Shape, values: List<F64> }
   claim @values.size == @shape.slots()
@@ -64,10 +64,45 @@ pub fn Block.widen(edit self, row: Int, extra: Size) {
 // Only the diagonal and the links' entries are carried over, so all the others have to be zero.
 pub fn Block.reordered(self, take shape: Shape, from: [u32], to: [u32], links: [Link]) -> Block {
   require from.size == to.size
+  proved require is_numbering(to)
 
+  claim identical(result.shape, old shape)
+  claim every a in 0..to.size {
+    every b in 0..to.size {
+      identical(
+        result.between(to, a, b),
+        if a == b or is_linked(links, a, b) { @between(from, a, b) } else { 0.0 },
+      )
+    }
+  }
+
+  spec new_shape = shape
   var moved = Block.new(shape)
-  for station, row in to { moved.set(row, row, @get(from[station], from[station])) }
-  for link in links {
+  for station, row in to {
+    invariant identical(moved.shape, new_shape)
+    invariant every a in 0..to.size {
+      every b in 0..to.size {
+        identical(
+          moved.between(to, a, b),
+          if a == b and a < station { @between(from, a, b) } else { 0.0 },
+        )
+      }
+    }
+
+    moved.set(row, row, @get(from[station], from[station]))
+  }
+
+  for at, link in links {
+    invariant identical(moved.shape, new_shape)
+    invariant every a in 0..to.size {
+      every b in 0..to.size {
+        identical(
+          moved.between(to, a, b),
+          if a == b or is_linked(links[..at], a, b) { @between(from, a, b) } else { 0.0 },
+        )
+      }
+    }
+
     (old_row, old_column) = lower(from[link.a], from[link.b])
     (row, column) = lower(to[link.a], to[link.b])
     moved.set(row, column, @get(old_row, old_column))
@@ -96,5 +131,17 @@ pub spec fn Block.extends(self, earlier: Block) -> Bool {
       identical(@get(row, column), earlier.get(row, column))
         and (@shape.has_slot(row, column) or not earlier.shape.has_slot(row, column))
     }
+  }
+}
+
+// The entry for stations a and b, if station s is in row row_of[s].
+pub spec fn Block.between(self, row_of: [u32], a: Int, b: Int) -> F64 {
+  if not (0 <= a < row_of.size and 0 <= b < row_of.size) { return 0.0 }
+  @get(max(row_of[a], row_of[b]), min(row_of[a], row_of[b]))
+}
+
+pub spec fn is_linked(links: [Link], a: Int, b: Int) -> Bool {
+  any link in links {
+    (link.a == a and link.b == b) or (link.a == b and link.b == a)
   }
 }

@@ -1,9 +1,16 @@
 // Reverse Cuthill-McKee ordering, which numbers linked stations close to one another.
 
-import ./shape { Link }
+import ./shape { Link, is_numbering }
 
 // Returns a row for each station. It takes little more than linear time on a typical survey.
 pub fn reverse_cuthill_mckee(stations: Size, links: [Link]) -> List<u32> {
+  claim result.size == stations and is_numbering(result)
+
+  invert_and_reverse(cuthill_mckee(stations, links), stations)
+}
+
+// Returns the stations in the order that the sweeps reached them.
+fn cuthill_mckee(stations: Size, links: [Link]) -> List<u32> {
   graph = Graph.new(stations, links)
   var search = Search { order: [], is_seen: List.filled(stations, false) }
   search.order.reserve(stations)
@@ -11,8 +18,23 @@ pub fn reverse_cuthill_mckee(stations: Size, links: [Link]) -> List<u32> {
     if not search.is_seen[station] { search.number_part(graph, u32(station)) }
   }
 
+  search.order
+}
+
+// Two stations in one row would overwrite each other's values, so this doesn't trust the search.
+fn invert_and_reverse(order: [u32], stations: Size) -> List<u32> {
+  claim result.size == stations and is_numbering(result)
+
   var row_of = List.filled(stations, u32(0))
-  for position, station in search.order { row_of[station] = u32(stations - 1 - position) }
+  for position, station in order { row_of[station] = u32(stations - 1 - position) }
+  for station, row in row_of {
+    invariant every done in 0..station {
+      row_of[done] < stations and order.get(stations - 1 - row_of[done]) == done
+    }
+
+    if order[stations - 1 - row] != station { panic("the search reaches each station once") }
+  }
+
   row_of
 }
 

@@ -103,6 +103,13 @@ pub spec fn Shape.covers(self, row_of: [u32], link: Link) -> Bool {
     and @has_slot(max(row_of[link.a], row_of[link.b]), min(row_of[link.a], row_of[link.b]))
 }
 
+// Whether each station has a row of its own.
+pub spec fn is_numbering(row_of: [u32]) -> Bool {
+  (every s in 0..row_of.size { row_of[s] < row_of.size }) and every s in 0..row_of.size {
+    every t in 0..row_of.size { s == t or row_of[s] != row_of[t] }
+  }
+}
+
 spec fn is_long_enough(lengths: [Size], row_of: [u32], link: Link) -> Bool {
   if link.a >= row_of.size or link.b >= row_of.size { return false }
   row = max(row_of[link.a], row_of[link.b])

@@ -5,10 +5,10 @@
 
 pub module
 
-import ./block { Block, Factored }
+import ./block { Block, Factored, is_linked }
 import ./ordering
 import ./pace { Pace }
-import ./shape { Link, Shape, lower }
+import ./shape { Link, Shape, is_numbering, lower }
 
 pub type Problem =
   | unknown_station(Text)
@@ -61,6 +61,15 @@ pub type Table {
   block: Block,
   pace: Pace = Pace.new(),
 }
+  claim @row_of.size == @names.size and @block.shape.rows() == @names.size
+  claim is_numbering(@row_of)
+  claim every link in @tunnels.keys() { link.a < link.b and @block.shape.covers(@row_of, link) }
+  // Only stations and tunnels have values, so a renumbering that carries those over loses nothing.
+  claim every a in 0..@row_of.size {
+    every b in 0..@row_of.size {
+      a == b or is_linked(@tunnels.keys(), a, b) or identical(@block.between(@row_of, a, b), 0.0)
+    }
+  }
 
 // Reserves a table of zeros, with the stations renumbered if that needs a smaller block than their
 // given order. A tunnel may be listed more than once, and from either end.
@@ -90,6 +99,9 @@ pub fn Table.usage(self) -> Usage { usage_of(@block.shape) }
 
 // Returns the entry for two stations, in either order. It's zero unless it was set.
 pub fn Table.get(self, a: Str, b: Str) -> F64 fails Problem {
+  claim succeeds == (@names.has(a) and @names.has(b))
+  claim if succeeds { identical(result, @entry(a, b)) }
+
   (row, column) = lower(@row_of[id_of(@names, a)], @row_of[id_of(@names, b)])
   @block.get(row, column)
 }
@@ -97,6 +109,9 @@ pub fn Table.get(self, a: Str, b: Str) -> F64 fails Problem {
 // Sets a station's own entry if a and b are the same, and otherwise that of the tunnel between
 // them. The table is symmetric, so (a, b) and (b, a) are one entry.
 pub fn Table.set(edit self, a: Str, b: Str, value: F64) fails Problem {
+  claim succeeds == ((old self).is_writable(a, b) and value.is_finite())
+  claim if succeeds { @differs_only_at(old self, a, b, value) } else { identical(self, old self) }
+
   (row, column) = @writable_entry(a, b)
   if not value.is_finite() { fail :not_finite(a, b) }
   @block.set(row, column, value)
@@ -104,6 +119,11 @@ pub fn Table.set(edit self, a: Str, b: Str, value: F64) fails Problem {
 
 // Adds to the entry that `set` would set.
 pub fn Table.add(edit self, a: Str, b: Str, amount: F64) fails Problem {
+  spec sum = (old self).entry(a, b) + amount
+
+  claim succeeds == ((old self).is_writable(a, b) and sum.is_finite())
+  claim if succeeds { @differs_only_at(old self, a, b, sum) } else { identical(self, old self) }
+
   (row, column) = @writable_entry(a, b)
   value = @block.get(row, column) + amount
   if not value.is_finite() { fail :not_finite(a, b) }
@@ -112,6 +132,13 @@ pub fn Table.add(edit self, a: Str, b: Str, amount: F64) fails Problem {
 
 // Adds a station that no tunnel reaches yet.
 pub fn Table.add_station(edit self, name: Str) fails Problem {
+  claim fails == ((old @names).has(name) or old @names.size >= max_stations)
+  claim if succeeds {
+    @names.has(name) and @keeps_all_of(old self)
+  } else {
+    identical(self, old self)
+  }
+
   id = @names.size
   if id >= max_stations { fail :too_many_stations }
   if not @names.add(name) { fail :duplicate_station(name) }
@@ -122,21 +149,42 @@ pub fn Table.add_station(edit self, name: Str) fails Problem {
 // Makes room for a tunnel's entry, which starts at zero unless the tunnel was there already. If its
 // ends are far apart, the stations are renumbered where that gives a smaller block than widening.
 pub fn Table.add_tunnel(edit self, a: Str, b: Str) -> Growth fails Problem {
+  claim succeeds == (a != b and (old @names).has(a) and (old @names).has(b))
+  claim if succeeds {
+    @is_writable(a, b) and @keeps_all_of(old self)
+  } else {
+    identical(self, old self)
+  }
+
+  claim if succeeds {
+    result.before == (old self).usage() and result.after == @usage()
+  }
+
+  claim if succeeds {
+    spec widened = (old self).usage().block_bytes + 8 * (old self).shortfall(a, b)
+    if result.decision is :renumbered {
+      @usage().block_bytes < widened
+    } else {
+      @usage().block_bytes == widened and @row_of == old @row_of
+    }
+  }
+
   link = tunnel_between(@names, a, b)
   before = @usage()
   decision = @make_room(link)
+  if @tunnels.add(link) { @pace.note_tunnel() }
   Growth { decision, before, after: @usage() }
 }
 
+// Gives a slot to a link that isn't yet among the tunnels.
 fn Table.make_room(edit self, link: Link) -> Decision {
-  if @tunnels.add(link) { @pace.note_tunnel() }
   (row, column) = lower(@row_of[link.a], @row_of[link.b])
   extra = @block.shape.first_column(row) - column
   if extra <= 0 { return :already_fits }
 
   slots = @block.shape.slots()
-  is_worth_trying = @pace.is_worth_trying(extra, slots, @names.size, @tunnels.size)
-  if is_worth_trying and @renumber_below(slots + extra) { return :renumbered }
+  is_worth_trying = @pace.is_worth_trying(extra, slots, @names.size, @tunnels.size + 1)
+  if is_worth_trying and @renumber_below(slots + extra, link) { return :renumbered }
 
   @block.widen(row, extra)
   @pace.note_widening(extra)
@@ -144,11 +192,35 @@ fn Table.make_room(edit self, link: Link) -> Decision {
 }
 
 // Renumbers the stations if that shrinks the block, and returns whether it did.
-pub fn Table.renumber(edit self) -> ignorable Bool { @renumber_below(@block.shape.slots()) }
+pub fn Table.renumber(edit self) -> ignorable Bool {
+  claim @keeps_all_of(old self)
+  claim if result {
+    @usage().block_bytes < (old self).usage().block_bytes
+  } else {
+    @row_of == old @row_of and identical(@block, old @block)
+  }
 
-fn Table.renumber_below(edit self, slots_to_beat: Int) -> Bool {
-  @pace.note_try(@tunnels.size)
-  links = @tunnels.keys()
+  @renumber_below(@block.shape.slots(), none)
+}
+
+fn Table.renumber_below(edit self, slots_to_beat: Int, new_link: Link?) -> Bool {
+  claim identical(@names, old @names) and identical(@tunnels, old @tunnels)
+  claim every a in 0..@row_of.size {
+    every b in 0..@row_of.size {
+      identical(@block.between(@row_of, a, b), (old @block).between(old @row_of, a, b))
+    }
+  }
+
+  claim if result {
+    @block.shape.slots() < slots_to_beat
+      and if new_link is some(link) { @block.shape.covers(@row_of, link) }
+  } else {
+    @row_of == old @row_of and identical(@block, old @block)
+  }
+
+  var links = @tunnels.keys()
+  if new_link is some(link) { links.push(link) }
+  @pace.note_try(links.size)
   layout = smaller_layout(@names.size, links, slots_to_beat) else return false
   Layout { row_of, shape } = take layout
   @block = @block.reordered(shape, @row_of, row_of, links)
@@ -253,4 +325,47 @@ fn tunnel_between(names: Set<Text>, a: Str, b: Str) -> Link fails Problem {
 // An F64 and a Size each take 8 bytes.
 fn usage_of(shape: Shape) -> Usage {
   Usage { block_bytes: 8 * shape.slots(), offset_bytes: 8 * shape.starts.size }
+}
+
+// The claims above are written in terms of these definitions, which are never compiled.
+
+// What `get` returns. It's zero for a station that isn't there yet.
+pub spec fn Table.entry(self, a: Str, b: Str) -> F64 {
+  @block.between(@row_of, @names.position(a) else -1, @names.position(b) else -1)
+}
+
+// Whether a and b are one station, or two that a tunnel joins.
+pub spec fn Table.is_writable(self, a: Str, b: Str) -> Bool {
+  first = @names.position(a) else return false
+  second = @names.position(b) else return false
+  first == second or is_linked(@tunnels.keys(), first, second)
+}
+
+// Whether every station, tunnel and value of an earlier table is still there, bit for bit.
+pub spec fn Table.keeps_all_of(self, earlier: Table) -> Bool {
+  every a: Text {
+    every b: Text {
+      identical(@entry(a, b), earlier.entry(a, b))
+        and (@is_writable(a, b) or not earlier.is_writable(a, b))
+    }
+  }
+}
+
+// Whether this is an earlier table with one entry set to `value`.
+pub spec fn Table.differs_only_at(self, earlier: Table, a: Str, b: Str, value: F64) -> Bool {
+  identical(@names, earlier.names) and identical(@tunnels, earlier.tunnels) and every c: Text {
+    every d: Text {
+      identical(
+        @entry(c, d),
+        if (c == a and d == b) or (c == b and d == a) { value } else { earlier.entry(c, d) },
+      )
+    }
+  }
+}
+
+// How many slots widening would have to add for a tunnel between a and b.
+pub spec fn Table.shortfall(self, a: Str, b: Str) -> Int {
+  i = @row_of.get(@names.position(a) else -1) else return 0
+  j = @row_of.get(@names.position(b) else -1) else return 0
+  max(Int(max(i, j)) - min(i, j) + 1 - @block.shape.length(max(i, j)), 0)
 }
