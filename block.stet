@@ -113,6 +113,7 @@ pub fn Block.reordered(self, take shape: Shape, from: [u32], to: [u32], links: [
 
 // A block that has been overwritten by its factors.
 pub type Factored { pub readonly shape: Shape, factors: List<F64> }
+  claim @factors.size == @shape.slots()
 
 pub fn Block.factor(take self, max_condition: F64) -> Factored fails ldl.Breakdown {
   Block { shape, values } = take self

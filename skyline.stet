@@ -74,6 +74,17 @@ pub type Table {
 // Reserves a table of zeros, with the stations renumbered if that needs a smaller block than their
 // given order. A tunnel may be listed more than once, and from either end.
 pub fn Table.new(stations: [Text], tunnels: [(Text, Text)]) -> Table fails Problem {
+  claim if succeeds { result.stations() == stations }
+  claim if succeeds {
+    every (a, b) in tunnels { result.is_writable(a, b) }
+  }
+
+  claim if succeeds {
+    every a: Text {
+      every b: Text { identical(result.entry(a, b), 0.0) }
+    }
+  }
+
   if stations.size > max_stations { fail :too_many_stations }
   var names = Set<Text>(), links = Set<Link>()
   names.reserve(stations.size)
@@ -236,6 +247,8 @@ fn Table.renumber_below(edit self, slots_to_beat: Int, new_link: Link?) -> Bool 
 pub fn Table.factor(take self, max_condition: F64 = 1e14) -> Factors fails Problem {
   require max_condition >= 1.0
 
+  claim if succeeds { result.usage() == (old self).usage() }
+
   Table { names, row_of, block, .. } = take self
   factored = block.factor(max_condition) catch breakdown {
     id = row_of.find(u32(breakdown.row)) else panic("every row has a station")
@@ -303,6 +316,8 @@ fn Layout.new(take row_of: List<u32>, links: [Link]) -> Layout {
 
 // Renumbers the stations, and returns the result only if it has fewer slots than `slots_to_beat`.
 fn smaller_layout(stations: Size, links: [Link], slots_to_beat: Int) -> Layout? {
+  claim if result is some(layout) { layout.shape.slots() < slots_to_beat }
+
   layout = Layout.new(ordering.reverse_cuthill_mckee(stations, links), links)
   if layout.shape.slots() < slots_to_beat { layout } else { none }
 }
