@@ -115,10 +115,10 @@ pub fn Block.reordered(self, take shape: Shape, from: [u32], to: [u32], links: [
 pub type Factored { pub readonly shape: Shape, factors: List<F64> }
   claim @factors.size == @shape.slots()
 
-pub fn Block.factor(take self, max_condition: F64) -> Factored fails ldl.Breakdown {
+pub fn Block.factor(take self, terms: [Size], max_condition: F64) -> Factored fails ldl.Breakdown {
   Block { shape, values } = take self
   var factors = values
-  ldl.factor(shape, edit factors, max_condition)
+  ldl.factor(shape, edit factors, terms, max_condition)
   Factored { shape, factors }
 }
 

@@ -10,22 +10,26 @@ import ./shape { Shape }
 // The equations are singular, or not positive definite, and it showed at this row.
 pub data Breakdown { row: Int }
 
-// Replaces the table by its factors. If it fails, the values are left half done.
-pub fn factor(shape: Shape, edit values: [F64], max_condition: F64) fails Breakdown {
+// Replaces the table by its factors. If it fails, the values are left half done. terms[row] is how
+// many numbers may have been summed, and rounded, to make that row's diagonal.
+pub fn factor(shape: Shape, edit values: [F64], terms: [Size], max_condition: F64) fails Breakdown {
+  require terms.size == shape.rows()
+
   scales = List.filled_by(shape.rows(), row => pivot_of(shape, values, row).sqrt())
   eliminate(shape, edit values)
-  check_condition(shape, values, scales, max_condition)
+  check_condition(shape, values, scales, terms, max_condition)
 }
 
 // Rounding often leaves a singular table with a tiny positive pivot, and no test of that pivot
 // alone can tell, since the error may come from much heavier rows. So this solves one trial right
 // side, and measures how much it's magnified, with the table scaled to have ones on its diagonal.
-fn check_condition(shape: Shape, factors: [F64], scales: [F64], max_condition: F64)
+fn check_condition(shape: Shape, factors: [F64], scales: [F64], terms: [Size], max_condition: F64)
     fails Breakdown {
-  // The trial is positive, since a part that's adrift moves as one. It's uneven so that it also
-  // catches two unknowns that cancel.
+  // The trial stands for each row's rounding errors. It's positive, since a part that's adrift
+  // moves as one, and uneven so that it also catches two unknowns that cancel.
   var rng = random.new(1)
-  var x = scales.map(scale => scale * (0.5 + 0.5 * rng.float()))
+  var x =
+    List.filled_by(scales.size, row => scales[row] * F64(terms[row]) * (0.5 + 0.5 * rng.float()))
   solve(shape, factors, edit x)
   for row, scale in scales {
     if not (x[row] * scale).abs() <= max_condition { fail Breakdown { row } }

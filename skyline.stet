@@ -242,20 +242,34 @@ fn Table.renumber_below(edit self, slots_to_beat: Int, new_link: Link?) -> Bool 
 // Overwrites the block with its factors, which uses the table up. A caller that goes on using the
 // table has a copy factored instead. It fails if part of the survey isn't tied to a fixed station.
 //
-// A table counts as singular if it's seen to magnify errors more than max_condition times. An F64
-// has about 16 digits, so beyond the default, an answer would be mostly rounding error.
+// A table counts as singular if one rounding error in each term of its diagonal is seen to be
+// magnified more than max_condition times. An F64 has about 16 digits, so beyond the default, an
+// answer could be mostly error.
 pub fn Table.factor(take self, max_condition: F64 = 1e14) -> Factors fails Problem {
   require max_condition >= 1.0
 
   claim if succeeds { result.usage() == (old self).usage() }
 
+  terms = @diagonal_terms()
   Table { names, row_of, block, .. } = take self
-  factored = block.factor(max_condition) catch breakdown {
+  factored = block.factor(terms, max_condition) catch breakdown {
     id = row_of.find(u32(breakdown.row)) else panic("every row has a station")
     fail :not_positive_definite(names.key_at(id))
   }
 
   Factors { names, row_of, block: factored }
+}
+
+// A diagonal is typically a sum with a term for each of its station's tunnels, so a busy station's
+// has more rounding error. This returns the count for each row.
+fn Table.diagonal_terms(self) -> List<Size> {
+  var terms = List<Size>.filled(@row_of.size, 1)
+  for link in @tunnels {
+    terms[@row_of[link.a]] += 1
+    terms[@row_of[link.b]] += 1
+  }
+
+  terms
 }
 
 // A pair with no tunnel is refused even if it happens to have a slot, since another numbering could

@@ -145,3 +145,20 @@ test "units and heavy weights on fixed stations don't make a table look singular
   table.add("A", "A", 1e30 * unit)
   expect table.factor().solve(Map.of_pairs([("B", unit)]))["B"].is_near(1.0, 1e-12)
 }
+
+// Adding up 999 weights of 0.7 leaves each diagonal too high by about 80 rounding errors.
+test "a part that's adrift is refused even if its stations have very many legs" {
+  set_time_limit(120s)
+  names = List.filled_by(1000, at => "{at}")
+  var tunnels = List<(Text, Text)>(), own = 0.0
+  for a, name in names {
+    for b in 0..a { tunnels.push((name, names[b])) }
+  }
+
+  for _ in 1..names.size { own += 0.7 }
+
+  var table = Table.new(names, tunnels)
+  for name in names { table.set(name, name, own) }
+  for (a, b) in tunnels { table.set(a, b, -0.7) }
+  expect table.factor() fails :not_positive_definite(_)
+}
