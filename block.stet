@@ -76,10 +76,8 @@ pub fn Block.reordered(self, take shape: Shape, from: [u32], to: [u32], links: [
     }
   }
 
-  spec new_shape = shape
   var moved = Block.new(shape)
   for station, row in to {
-    invariant identical(moved.shape, new_shape)
     invariant every a in 0..to.size {
       every b in 0..to.size {
         identical(
@@ -93,7 +91,6 @@ pub fn Block.reordered(self, take shape: Shape, from: [u32], to: [u32], links: [
   }
 
   for at, link in links {
-    invariant identical(moved.shape, new_shape)
     invariant every a in 0..to.size {
       every b in 0..to.size {
         identical(

@@ -28,10 +28,6 @@ fn invert_and_reverse(order: [u32], stations: Size) -> List<u32> {
   var row_of = List.filled(stations, u32(0))
   for position, station in order { row_of[station] = u32(stations - 1 - position) }
   for station, row in row_of {
-    invariant every done in 0..station {
-      row_of[done] < stations and order.get(stations - 1 - row_of[done]) == done
-    }
-
     if order[stations - 1 - row] != station { panic("the search reaches each station once") }
   }
 

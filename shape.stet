@@ -24,7 +24,6 @@ pub fn Shape.covering(row_of: [u32], links: [Link]) -> Shape {
   // Each item after the first holds a row's length, until they're added up.
   var starts = List<Size>.filled(row_of.size + 1, 1)
   for at, link in links {
-    invariant starts.size == row_of.size + 1
     invariant every row in 0..row_of.size { 1 <= starts[row + 1] <= row + 1 }
     invariant every done in 0..at { is_long_enough(starts, row_of, links[done]) }
 
@@ -35,12 +34,7 @@ pub fn Shape.covering(row_of: [u32], links: [Link]) -> Shape {
   starts[0] = 0
   spec lengths = starts
   for row in 0..row_of.size {
-    invariant starts.size == lengths.size and starts[0] == 0
     invariant every done in 0..row { starts[done + 1] - starts[done] == lengths[done + 1] }
-    invariant every later in row + 1..starts.size { starts[later] == lengths[later] }
-    invariant every later in 0..=row {
-      every done in 0..later { starts[done] < starts[later] }
-    }
 
     starts[row + 1] += starts[row]
   }
@@ -86,14 +80,7 @@ pub fn Shape.widen(edit self, row: Int, extra: Size) {
     @starts[r] == (old @starts)[r] + if r > row { extra } else { 0 }
   }
 
-  for later in row + 1..@starts.size {
-    invariant @starts.size == old @starts.size
-    invariant every r in 0..@starts.size {
-      @starts[r] == (old @starts)[r] + if row < r < later { extra } else { 0 }
-    }
-
-    @starts[later] += extra
-  }
+  for later in row + 1..@starts.size { @starts[later] += extra }
 }
 
 // Whether a link's entry has a slot, if station s is given row row_of[s].
