@@ -145,7 +145,7 @@ pub fn Table.add(edit self, a: Str, b: Str, amount: F64) fails Problem {
 pub fn Table.add_station(edit self, name: Str) fails Problem {
   claim fails == ((old @names).has(name) or old @names.size >= max_stations)
   claim if succeeds {
-    @names.has(name) and @keeps_all_of(old self)
+    @stations() == (old self).stations() + [name] and @keeps_all_of(old self)
   } else {
     identical(self, old self)
   }
@@ -204,7 +204,7 @@ fn Table.make_room(edit self, link: Link) -> Decision {
 
 // Renumbers the stations if that shrinks the block, and returns whether it did.
 pub fn Table.renumber(edit self) -> ignorable Bool {
-  claim @keeps_all_of(old self)
+  claim @keeps_all_of(old self) and @stations() == (old self).stations()
   claim if result {
     @usage().block_bytes < (old self).usage().block_bytes
   } else {
