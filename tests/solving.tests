@@ -1,5 +1,7 @@
 import random
+import sim
 import skyline { Table }
+import tasks
 
 fn pair(own: F64, shared: F64) -> Table {
   var table = Table.new(["A", "B"], [("A", "B")])
@@ -161,4 +163,26 @@ test "a part that's adrift is refused even if its stations have very many legs" 
   for name in names { table.set(name, name, own) }
   for (a, b) in tunnels { table.set(a, b, -0.7) }
   expect table.factor() fails :not_positive_definite(_)
+}
+
+// Two stations that are held together by 1 and held in place by `slack` magnify errors in their
+// diagonals by between 1 / slack and 2 / slack.
+test "max_condition is the limit, whether it's below the default or above" {
+  slack = each(1e-1, 1e-4, 1e-8, 1e-12, 1e-15)
+  table = pair(1.0, slack - 1.0)
+  expect table.factor(max_condition: 0.9 / slack) fails :not_positive_definite(_)
+  expect table.factor(max_condition: 2.1 / slack) succeeds
+}
+
+test "the default max_condition is 1e14" {
+  expect pair(1.0, 2.1e-14 - 1.0).factor() succeeds
+  expect pair(1.0, 0.9e-14 - 1.0).factor() fails :not_positive_definite(_)
+}
+
+test "a max_condition below 1 is a caller's mistake" {
+  sim.allow_panics(1)
+  table = pair(2.0, 0.0)
+  expect table.factor(max_condition: 2.0) succeeds
+  limit = each(0.99, F64.nan())
+  expect tasks.isolated(() => table.factor(limit).usage()) fails tasks.StopReport { .. }
 }
