@@ -21,15 +21,33 @@ pub fn factor(shape: Shape, edit values: [F64], terms: [Size], max_condition: F6
 }
 
 // Rounding often leaves a singular table with a tiny positive pivot, and no test of that pivot
-// alone can tell, since the error may come from much heavier rows. So this solves one trial right
+// alone can tell, since the error may come from much heavier rows. So this solves a trial right
 // side, and measures how much it's magnified, with the table scaled to have ones on its diagonal.
 fn check_condition(shape: Shape, factors: [F64], scales: [F64], terms: [Size], max_condition: F64)
     fails Breakdown {
   // The trial stands for each row's rounding errors. It's positive, since a part that's adrift
-  // moves as one, and uneven so that it also catches two unknowns that cancel.
+  // moves as one, and uneven so that two unknowns that move in opposite ways don't quite cancel.
   var rng = random.new(1)
-  var x =
-    List.filled_by(scales.size, row => scales[row] * F64(terms[row]) * (0.5 + 0.5 * rng.float()))
+  var x = List.filled_by(scales.size, row => trial_error(scales[row], terms[row], edit rng))
+  try_errors(shape, factors, scales, max_condition, edit x)
+
+  // They can still nearly cancel, but the answer then shows which way each one moves. So a second
+  // trial pushes each that way (Hager). A survey of heights has no need of it.
+  if x.all(moved => moved >= 0.0) { return }
+  for row, scale in scales {
+    x[row] = trial_error(scale, terms[row], edit rng).copysign(x[row])
+  }
+
+  try_errors(shape, factors, scales, max_condition, edit x)
+}
+
+fn trial_error(scale: F64, terms: Size, edit rng: random.Rng) -> F64 {
+  scale * F64(terms) * (0.5 + 0.5 * rng.float())
+}
+
+// Replaces a trial right side with its answer, and fails if that's magnified too much.
+fn try_errors(shape: Shape, factors: [F64], scales: [F64], max_condition: F64, edit x: [F64])
+    fails Breakdown {
   solve(shape, factors, edit x)
   for row, scale in scales {
     if not (x[row] * scale).abs() <= max_condition { fail Breakdown { row } }

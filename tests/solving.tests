@@ -141,6 +141,53 @@ test "equations that are singular but for rounding are refused, whatever their s
   expect pair(1.0, shared).factor(max_condition: F64.infinity()) succeeds
 }
 
+// Whether a table is accepted for unknowns that can all move by `drift` with no leg noticing. Each
+// leg observes x[a] / drift[a] - x[b] / drift[b].
+fn is_drift_missed(fixed: Int, drift: [F64], edit rng: random.Rng) -> Bool {
+  var table = Table.new([], [])
+  for at in 0..fixed {
+    table.add_station("fixed {at}")
+    table.set("fixed {at}", "fixed {at}", 1.0)
+  }
+
+  for a in 0..drift.size {
+    table.add_station("{a}")
+    for _ in 0..min(a, 2) {
+      b = rng.below(a)
+      weight = F64(10).pow(rng.float() * 3.0)
+      _ = table.add_tunnel("{a}", "{b}")
+      table.add("{a}", "{a}", weight / (drift[a] * drift[a]))
+      table.add("{b}", "{b}", weight / (drift[b] * drift[b]))
+      table.add("{a}", "{b}", -weight / (drift[a] * drift[b]))
+    }
+  }
+
+  _ = table.factor() catch _ { return false }
+  true
+}
+
+// One distance fixes neither a station's east nor its north, which can drift in opposite ways. The
+// trial's numbers go by row, so the fixed stations move those two over many of them.
+test "two unknowns with one observation are refused, whichever rows they're in" {
+  var rng = random.new(3)
+  for at in 0..2000 {
+    expect not is_drift_missed(at % 50, [0.1 + rng.float(), -0.1 - rng.float()], edit rng)
+  }
+}
+
+test "a part that can drift is refused, whichever way each unknown moves" (
+  fixed: Stations,
+  size: Stations,
+  seed: u16,
+) {
+  var rng = random.new(seed)
+  for _ in 0..20 {
+    drift =
+      List.filled_by(size, _ => (0.1 + rng.float()) * if rng.chance(0.5) { 1.0 } else { -1.0 })
+    expect not is_drift_missed(fixed, drift, edit rng)
+  }
+}
+
 test "units and heavy weights on fixed stations don't make a table look singular" {
   unit = each(1e-200, 1.0, 1e200)
   var table = pair(unit, -unit)
