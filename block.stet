@@ -120,7 +120,9 @@ pub fn Block.factor(take self, terms: [Size], max_condition: F64) -> Factored fa
 }
 
 // Replaces a right side, given by row, with the solution.
-pub fn Factored.solve(self, edit x: [F64]) { ldl.solve(@shape, @factors, edit x) }
+pub fn Factored.solve(self, edit x: [F64]) fails ldl.Breakdown {
+  ldl.solve(@shape, @factors, edit x)
+}
 
 // Whether every entry is as it was in an earlier block, and still has a slot if it had one there.
 pub spec fn Block.extends(self, earlier: Block) -> Bool {

@@ -7,7 +7,8 @@ import math
 import random
 import ./shape { Shape }
 
-// The equations are singular, or not positive definite, and it showed at this row.
+// The row at which factoring found the equations not to be positive definite, or solving
+// overflowed.
 pub data Breakdown { row: Int }
 
 // Replaces the table by its factors. If it fails, the values are left half done. terms[row] is how
@@ -180,19 +181,26 @@ inline fn factor_row(shape: Shape, edit values: [F64], row: Int) fails Breakdown
   values[diagonal] = pivot
 }
 
-// Replaces a right side, given by row, with the solution.
-pub simd fn solve(shape: Shape, factors: [F64], edit x: [F64]) {
+// Replaces a right side, given by row, with the solution. It stops at the first row that overflows,
+// since zero times infinity is NaN, which would spread to rows that have nothing to do with it.
+pub simd fn solve(shape: Shape, factors: [F64], edit x: [F64]) fails Breakdown {
   require x.size == shape.rows()
 
   for row in 0..x.size {
     entries = off_diagonal(shape, factors, row)
     x[row] -= math.dot(entries, x[row - entries.size..row])
+    if not x[row].is_finite() { fail Breakdown { row } }
   }
 
-  for row in 0..x.size { x[row] /= pivot_of(shape, factors, row) }
+  for row in 0..x.size {
+    x[row] /= pivot_of(shape, factors, row)
+    if not x[row].is_finite() { fail Breakdown { row } }
+  }
+
   for row in reverse 0..x.size {
     entries = off_diagonal(shape, factors, row)
     known = x[row]
+    if not known.is_finite() { fail Breakdown { row } }
     subtract_multiple(edit x[row - entries.size..row], entries, known)
   }
 }

@@ -253,8 +253,7 @@ pub fn Table.factor(take self, max_condition: F64 = 1e14) -> Factors fails Probl
   terms = @diagonal_terms()
   Table { names, row_of, block, .. } = take self
   factored = block.factor(terms, max_condition) catch breakdown {
-    id = row_of.find(u32(breakdown.row)) else panic("every row has a station")
-    fail :not_positive_definite(names.key_at(id))
+    fail :not_positive_definite(names.key_at(station_in(row_of, breakdown.row)))
   }
 
   Factors { names, row_of, block: factored }
@@ -312,9 +311,8 @@ pub fn Factors.solve_in_order(self, edit values: [F64]) fails Problem {
 
   var by_row = List.filled(values.size, 0.0)
   for id, row in @row_of { by_row[row] = values[id] }
-  @block.solve(edit by_row)
-  if @row_of.find_where(row => not by_row[row].is_finite()) is some(id) {
-    fail :overflow(@names.key_at(id))
+  @block.solve(edit by_row) catch breakdown {
+    fail :overflow(@names.key_at(station_in(@row_of, breakdown.row)))
   }
 
   for id, row in @row_of { values[id] = by_row[row] }
@@ -338,6 +336,11 @@ fn smaller_layout(stations: Size, links: [Link], slots_to_beat: Int) -> Layout? 
 
 fn id_of(names: Set<Text>, name: Str) -> u32 fails Problem {
   u32(names.position(name) else fail :unknown_station(name))
+}
+
+// Returns the id of the station that a row belongs to.
+fn station_in(row_of: [u32], row: Int) -> Int {
+  row_of.find(u32(row)) else panic("every row has a station")
 }
 
 fn link_of(first: u32, second: u32) -> Link {

@@ -51,6 +51,49 @@ test "a bad right side is refused, and left as it was" {
   expect values == [1e300, 1e300]
 }
 
+// Stations "0" to "39", with ones on the diagonal, and a tunnel from 5 to 8 whose row spans 6
+// and 7.
+fn with_row_over_others() -> Table {
+  var table = Table.new(List.filled_by(40, at => "{at}"), [])
+  for name in table.stations() { table.set(name, name, 1.0) }
+  expect table.add_tunnel("5", "8").decision == :widened
+  table
+}
+
+// Returns the problem with solving for a right side of 1e300 at one station.
+fn refusal_of_huge(table: Table, name: Text) -> skyline.Problem? {
+  _ = table.factor().solve(Map.of_pairs([(name, 1e300)])) catch problem { return problem }
+  none
+}
+
+// Zero times infinity is NaN, so an overflow would spread through a row's zeros to other stations.
+test "an overflow names the station whose unknown is too large" {
+  name = each("0", "5", "6", "8", "39")
+  var table = with_row_over_others()
+  table.set(name, name, 1e-300)
+  expect refusal_of_huge(table, name) == :overflow(name)
+}
+
+test "an overflow that comes through a tunnel names the station that it reaches" {
+  (near, far) = each(("5", "8"), ("8", "5"))
+  var table = with_row_over_others()
+  table.set(far, far, 1e-22)
+  table.set(near, far, -1e-12)
+
+  // The near unknown is about 1e300, and the far one would be 1e310.
+  expect refusal_of_huge(table, near) == :overflow(far)
+}
+
+test "an overflow is named rightly after a renumbering" {
+  name = each("A", "B", "C", "D")
+  var table = Table.new(["A", "C", "D", "B"], [("A", "B"), ("B", "C"), ("C", "D")])
+  for station in table.stations() {
+    table.set(station, station, if station == name { 1e-300 } else { 1.0 })
+  }
+
+  expect refusal_of_huge(table, name) == :overflow(name)
+}
+
 // Gaussian elimination on a full square whose last column is the right side.
 fn plain_solve(take rows: List<List<F64>>) -> List<F64> {
   size = rows.size
