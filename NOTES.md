@@ -7,7 +7,7 @@
 - **Which symmetric equations?** A survey's normal equations are positive definite, and only such
   tables are solved. Others can need rows to be exchanged, which would fill entries that have no slot.
 - **Which stations are distant?** Those whose tunnel would lengthen a row by an eighth of the number
-  of stations. See the rule on trying a renumbering, below.
+  of stations, rounded down. See the rule on trying a renumbering, below.
 
 ## Rules that must always hold
 1. Every entry that solving can fill already has a slot, so solving never grows the block.
@@ -19,14 +19,16 @@
 7. A change that's refused leaves the table as it was.
 
 ## Other rules
-- `add_tunnel` tries a renumbering for a distant tunnel. After about 16 tries in quick succession, it
-  makes only one more each time the tunnels grow by about an eighth, or digging would take quadratic
-  time. It always tries if widening since the last try would have doubled the block.
+- `add_tunnel` tries a renumbering for a distant tunnel. After 16 tries in quick succession, counting
+  calls of `renumber`, it makes only one more each time the tunnels grow by an eighth, or digging
+  would take quadratic time. It always tries if widening since the last try would have doubled the
+  block.
 - A renumbering that only ties is rejected.
 - Names are compared byte for byte. A repeated station is refused, and a repeated tunnel is the same
   tunnel. A tunnel can't join a station to itself. Nothing can be removed.
 - A pair of stations with no tunnel can't be set, even to zero, and even where it has a slot.
-- A value or a right side that's infinite or NaN is refused, and so is an answer that overflows.
+- A value or a right side that's infinite or NaN is refused, and so is an answer that overflows. That
+  names the first station whose number overflowed as the solving went along.
 - A `factor` that fails has still used the table up.
 - Answers can differ in their last digits from one numbering to another, and so can the verdict on a
   table that's right at `max_condition`.

@@ -10,30 +10,40 @@ const distant_share = 8
 // How many tries can be made one straight after another.
 const burst = 16
 
-// After a burst, how many visits each new tunnel pays for.
-const visits_per_tunnel = 8
+// A try is earned back each time that the tunnels grow by this share.
+const growth_share = 8
+
+type Tries = Int where 0 <= it <= burst
 
 pub type Pace {
   // The slots that widening has added since the last try.
-  widened_by: Int,
-  // The visits that tries have made, and that new tunnels haven't yet paid for.
-  debt: Int,
+  pub readonly widened_by: Size,
+  tries_left: Tries,
+  // How many tunnels there were when the next try began to be earned.
+  earning_from: Size,
 }
 
-pub fn Pace.new() -> Pace { Pace { widened_by: 0, debt: 0 } }
+pub fn Pace.new() -> Pace { Pace { widened_by: 0, tries_left: burst, earning_from: 0 } }
 
 // Whether to try renumbering before adding `extra` slots to a block that has `slots`.
-pub fn Pace.is_worth_trying(self, extra: Int, slots: Int, stations: Int, tunnels: Int) -> Bool {
+pub fn Pace.is_worth_trying(self, extra: Size, slots: Size, stations: Size) -> Bool {
   is_distant = extra >= stations / distant_share
   would_double = @widened_by + extra >= slots - @widened_by
-  would_double or (is_distant and @debt < burst * tunnels)
+  would_double or (is_distant and @tries_left > 0)
 }
 
-pub fn Pace.note_tunnel(edit self) { @debt = max(@debt - visits_per_tunnel, 0) }
+// Notes a new tunnel, which has brought their number to `tunnels`.
+pub fn Pace.note_tunnel(edit self, tunnels: Size) {
+  if @tries_left < burst and tunnels > @earning_from + @earning_from / growth_share {
+    @tries_left += 1
+    @earning_from = tunnels
+  }
+}
 
-pub fn Pace.note_widening(edit self, extra: Int) { @widened_by += extra }
+pub fn Pace.note_widening(edit self, extra: Size) { @widened_by += extra }
 
-pub fn Pace.note_try(edit self, tunnels: Int) {
+pub fn Pace.note_try(edit self, tunnels: Size) {
   @widened_by = 0
-  @debt += tunnels
+  if @tries_left == burst { @earning_from = tunnels }
+  @tries_left = max(@tries_left - 1, 0)
 }

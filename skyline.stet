@@ -183,7 +183,7 @@ pub fn Table.add_tunnel(edit self, a: Str, b: Str) -> Growth fails Problem {
   link = tunnel_between(@names, a, b)
   before = @usage()
   decision = @make_room(link)
-  if @tunnels.add(link) { @pace.note_tunnel() }
+  if @tunnels.add(link) { @pace.note_tunnel(@tunnels.size) }
   Growth { decision, before, after: @usage() }
 }
 
@@ -194,7 +194,7 @@ fn Table.make_room(edit self, link: Link) -> Decision {
   if extra <= 0 { return :already_fits }
 
   slots = @block.shape.slots()
-  is_worth_trying = @pace.is_worth_trying(extra, slots, @names.size, @tunnels.size + 1)
+  is_worth_trying = @pace.is_worth_trying(extra, slots, @names.size)
   if is_worth_trying and @renumber_below(slots + extra, link) { return :renumbered }
 
   @block.widen(row, extra)

@@ -111,6 +111,29 @@ test "a distant tunnel renumbers the stations if that beats widening" {
   expect table.get("1", "0") == 0.1
 }
 
+// Adds a station with one tunnel, and returns how room was found for that.
+fn dig(edit table: Table, name: Str, from: Str) -> Decision {
+  table.add_station(name)
+  table.add_tunnel(name, from).decision
+}
+
+test "a tunnel is distant once it lengthens a row by an eighth of the stations" {
+  // The spur is the 400th station, and its row would reach back 49 or 50 places.
+  var near = line_of(399), far = line_of(399)
+  expect dig(edit near, "spur", "350") == :widened
+  expect dig(edit far, "spur", "349") == :renumbered
+}
+
+test "new tunnels earn a try back, however many renumberings were asked for" {
+  var table = line_of(401)
+  for _ in 0..each(16, 500) { table.renumber() }
+
+  // The line had 400 tunnels, so it takes more than 50 new ones.
+  for at in 401..451 { expect dig(edit table, "{at}", "{at - 1}") == :widened }
+  expect dig(edit table, "too soon", "200") == :widened
+  expect dig(edit table, "in time", "100") == :renumbered
+}
+
 test "short tunnels are widened for until they've doubled the block" {
   var table = line_of(100), spurs = 0
   loop {
