@@ -74,9 +74,14 @@ pub type Table {
 // Reserves a table of zeros, with the stations renumbered if that needs a smaller block than their
 // given order. A tunnel may be listed more than once, and from either end.
 pub fn Table.new(stations: [Text], tunnels: [(Text, Text)]) -> Table fails Problem {
+  claim succeeds == is_sound_survey(stations, tunnels)
   claim if succeeds { result.stations() == stations }
   claim if succeeds {
-    every (a, b) in tunnels { result.is_writable(a, b) }
+    every a: Text {
+      every b: Text {
+        result.is_writable(a, b) == ((a == b and stations.has(a)) or is_listed(tunnels, a, b))
+      }
+    }
   }
 
   claim if succeeds {
@@ -85,15 +90,8 @@ pub fn Table.new(stations: [Text], tunnels: [(Text, Text)]) -> Table fails Probl
     }
   }
 
-  if stations.size > max_stations { fail :too_many_stations }
-  var names = Set<Text>(), links = Set<Link>()
-  names.reserve(stations.size)
-  for name in stations {
-    if not names.add(name) { fail :duplicate_station(name) }
-  }
-
-  links.reserve(tunnels.size)
-  for (a, b) in tunnels { links.add(tunnel_between(names, a, b)) }
+  names = names_of(stations)
+  links = links_of(names, tunnels)
 
   // Only the better layout gets a block, since the other's might not fit in memory.
   link_list = links.keys()
@@ -101,6 +99,51 @@ pub fn Table.new(stations: [Text], tunnels: [(Text, Text)]) -> Table fails Probl
   layout = smaller_layout(names.size, link_list, given.shape.slots()) else given
   Layout { row_of, shape } = take layout
   Table { names, tunnels: links, row_of, block: Block.new(shape) }
+}
+
+fn names_of(stations: [Text]) -> Set<Text> fails Problem {
+  claim succeeds == (stations.size <= max_stations and stations.all_distinct(name => name))
+  claim if succeeds { result.keys() == stations }
+
+  if stations.size > max_stations { fail :too_many_stations }
+  var names = Set<Text>()
+  names.reserve(stations.size)
+  for at, name in stations {
+    invariant names.keys() == stations[..at]
+
+    if not names.add(name) { fail :duplicate_station(name) }
+  }
+
+  names
+}
+
+fn links_of(names: Set<Text>, tunnels: [(Text, Text)]) -> Set<Link> fails Problem {
+  claim succeeds == every (a, b) in tunnels { a != b and names.has(a) and names.has(b) }
+  claim if succeeds {
+    every link in result.keys() {
+      link.a < link.b < names.size
+        and is_listed(tunnels, names.key_at(link.a), names.key_at(link.b))
+    }
+  }
+
+  claim if succeeds {
+    every (a, b) in tunnels {
+      is_linked(result.keys(), names.position(a) else -1, names.position(b) else -1)
+    }
+  }
+
+  var links = Set<Link>()
+  links.reserve(tunnels.size)
+  for (a, b) in tunnels {
+    invariant every link in links.keys() {
+      link.a < link.b < names.size
+        and is_listed(tunnels, names.key_at(link.a), names.key_at(link.b))
+    }
+
+    links.add(tunnel_between(names, a, b))
+  }
+
+  links
 }
 
 // Returns the stations' names, in the order that they were given.
@@ -145,7 +188,7 @@ pub fn Table.add(edit self, a: Str, b: Str, amount: F64) fails Problem {
 pub fn Table.add_station(edit self, name: Str) fails Problem {
   claim fails == ((old @names).has(name) or old @names.size >= max_stations)
   claim if succeeds {
-    @stations() == (old self).stations() + [name] and @keeps_all_of(old self)
+    @stations() == (old self).stations() + [name] and @gains_only(old self, name, name)
   } else {
     identical(self, old self)
   }
@@ -162,7 +205,7 @@ pub fn Table.add_station(edit self, name: Str) fails Problem {
 pub fn Table.add_tunnel(edit self, a: Str, b: Str) -> Growth fails Problem {
   claim succeeds == (a != b and (old @names).has(a) and (old @names).has(b))
   claim if succeeds {
-    @is_writable(a, b) and @keeps_all_of(old self)
+    @stations() == (old self).stations() and @gains_only(old self, a, b)
   } else {
     identical(self, old self)
   }
@@ -204,7 +247,7 @@ fn Table.make_room(edit self, link: Link) -> Decision {
 
 // Renumbers the stations if that shrinks the block, and returns whether it did.
 pub fn Table.renumber(edit self) -> ignorable Bool {
-  claim @keeps_all_of(old self) and @stations() == (old self).stations()
+  claim @holds_same_as(old self) and @stations() == (old self).stations()
   claim if result {
     @usage().block_bytes < (old self).usage().block_bytes
   } else {
@@ -373,12 +416,22 @@ pub spec fn Table.is_writable(self, a: Str, b: Str) -> Bool {
   first == second or is_linked(@tunnels.keys(), first, second)
 }
 
-// Whether every station, tunnel and value of an earlier table is still there, bit for bit.
-pub spec fn Table.keeps_all_of(self, earlier: Table) -> Bool {
+// Whether this has just the stations, tunnels and values of an earlier table, bit for bit.
+pub spec fn Table.holds_same_as(self, earlier: Table) -> Bool {
   every a: Text {
     every b: Text {
       identical(@entry(a, b), earlier.entry(a, b))
-        and (@is_writable(a, b) or not earlier.is_writable(a, b))
+        and @is_writable(a, b) == earlier.is_writable(a, b)
+    }
+  }
+}
+
+// The same, except that the entry for a and b can now be set.
+pub spec fn Table.gains_only(self, earlier: Table, a: Str, b: Str) -> Bool {
+  every c: Text {
+    every d: Text {
+      identical(@entry(c, d), earlier.entry(c, d))
+        and @is_writable(c, d) == (earlier.is_writable(c, d) or is_same_pair(a, b, c, d))
     }
   }
 }
@@ -387,10 +440,7 @@ pub spec fn Table.keeps_all_of(self, earlier: Table) -> Bool {
 pub spec fn Table.differs_only_at(self, earlier: Table, a: Str, b: Str, value: F64) -> Bool {
   identical(@names, earlier.names) and identical(@tunnels, earlier.tunnels) and every c: Text {
     every d: Text {
-      identical(
-        @entry(c, d),
-        if (c == a and d == b) or (c == b and d == a) { value } else { earlier.entry(c, d) },
-      )
+      identical(@entry(c, d), if is_same_pair(a, b, c, d) { value } else { earlier.entry(c, d) })
     }
   }
 }
@@ -400,4 +450,19 @@ pub spec fn Table.shortfall(self, a: Str, b: Str) -> Int {
   i = @row_of.get(@names.position(a) else -1) else return 0
   j = @row_of.get(@names.position(b) else -1) else return 0
   max(Int(max(i, j)) - min(i, j) + 1 - @block.shape.length(max(i, j)), 0)
+}
+
+// Whether no station is repeated, and each tunnel joins two different ones.
+pub spec fn is_sound_survey(stations: [Text], tunnels: [(Text, Text)]) -> Bool {
+  stations.size <= max_stations
+    and stations.all_distinct(name => name)
+    and every (a, b) in tunnels { a != b and stations.has(a) and stations.has(b) }
+}
+
+pub spec fn is_listed(tunnels: [(Text, Text)], a: Str, b: Str) -> Bool {
+  any (c, d) in tunnels { is_same_pair(a, b, c, d) }
+}
+
+pub spec fn is_same_pair(a: Str, b: Str, c: Str, d: Str) -> Bool {
+  (c == a and d == b) or (c == b and d == a)
 }
