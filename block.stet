@@ -38,6 +38,7 @@ pub fn Block.set(edit self, row: Int, column: Int, value: F64) {
 // Adds a last row that has only a zero on its diagonal.
 pub fn Block.add_row(edit self) {
   claim @shape.rows() == (old @shape).rows() + 1 and @shape.slots() == (old @shape).slots() + 1
+  claim every row in 0..(old @shape).rows() { @shape.length(row) == (old @shape).length(row) }
   claim @extends(old self)
 
   @shape.add_row()
@@ -49,7 +50,10 @@ pub fn Block.widen(edit self, row: Int, extra: Size) {
   require 0 <= row < @shape.rows(), extra <= @shape.first_column(row)
 
   claim @shape.rows() == (old @shape).rows() and @shape.slots() == (old @shape).slots() + extra
-  claim @shape.first_column(row) == (old @shape).first_column(row) - extra
+  claim every r in 0..@shape.rows() {
+    @shape.length(r) == (old @shape).length(r) + if r == row { extra } else { 0 }
+  }
+
   claim @extends(old self)
 
   start = @shape.starts[row]
@@ -138,6 +142,15 @@ pub spec fn Block.extends(self, earlier: Block) -> Bool {
 pub spec fn Block.between(self, row_of: [u32], a: Int, b: Int) -> F64 {
   if not (0 <= a < row_of.size and 0 <= b < row_of.size) { return 0.0 }
   @get(max(row_of[a], row_of[b]), min(row_of[a], row_of[b]))
+}
+
+// Whether only the diagonal and the links' entries have values.
+pub spec fn Block.is_zero_outside(self, row_of: [u32], links: [Link]) -> Bool {
+  every a in 0..row_of.size {
+    every b in 0..row_of.size {
+      a == b or is_linked(links, a, b) or identical(@between(row_of, a, b), 0.0)
+    }
+  }
 }
 
 pub spec fn is_linked(links: [Link], a: Int, b: Int) -> Bool {

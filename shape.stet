@@ -20,11 +20,13 @@ pub type Shape { pub readonly starts: List<Size> }
 pub fn Shape.covering(row_of: [u32], links: [Link]) -> Shape {
   claim result.rows() == row_of.size
   claim every link in links { result.covers(row_of, link) }
+  claim result.is_tight(row_of, links)
 
   // Each item after the first holds a row's length, until they're added up.
   var starts = List<Size>.filled(row_of.size + 1, 1)
   for at, link in links {
     invariant every row in 0..row_of.size { 1 <= starts[row + 1] <= row + 1 }
+    invariant every row in 0..row_of.size { is_needed(row_of, links, row, starts[row + 1]) }
     invariant every done in 0..at { is_long_enough(starts, row_of, links[done]) }
 
     (row, column) = lower(row_of[link.a], row_of[link.b])
@@ -90,6 +92,21 @@ pub spec fn Shape.covers(self, row_of: [u32], link: Link) -> Bool {
     and @has_slot(max(row_of[link.a], row_of[link.b]), min(row_of[link.a], row_of[link.b]))
 }
 
+// Whether no row is longer than its links need.
+pub spec fn Shape.is_tight(self, row_of: [u32], links: [Link]) -> Bool {
+  every row in 0..@rows() { is_needed(row_of, links, row, @length(row)) }
+}
+
+// Whether a row of this length is just a diagonal, or begins with a link's entry.
+pub spec fn is_needed(row_of: [u32], links: [Link], row: Int, length: Int) -> Bool {
+  length == 1 or any link in links {
+    link.a < row_of.size
+      and link.b < row_of.size
+      and max(row_of[link.a], row_of[link.b]) == row
+      and min(row_of[link.a], row_of[link.b]) == row + 1 - length
+  }
+}
+
 // Whether each station has a row of its own.
 pub spec fn is_numbering(row_of: [u32]) -> Bool {
   (every s in 0..row_of.size { row_of[s] < row_of.size }) and every s in 0..row_of.size {
@@ -101,6 +118,26 @@ spec fn is_long_enough(lengths: [Size], row_of: [u32], link: Link) -> Bool {
   if link.a >= row_of.size or link.b >= row_of.size { return false }
   row = max(row_of[link.a], row_of[link.b])
   row + 1 < lengths.size and lengths[row + 1] > row - min(row_of[link.a], row_of[link.b])
+}
+
+// The rows lie end to end, with no slots between them.
+pub proof fn slots_add_up(shape: Shape, rows: Size) {
+  require rows <= shape.rows()
+
+  claim shape.starts[rows] == range_list(0, rows).sum(row => shape.length(row))
+
+  if rows > 0 { slots_add_up(shape, rows - 1) }
+}
+
+// No shape that has a slot for each link is smaller than a tight one.
+pub proof fn tight_is_smallest(tight: Shape, other: Shape, row_of: [u32], links: [Link]) {
+  require tight.is_tight(row_of, links), other.rows() == tight.rows()
+  require every link in links { other.covers(row_of, link) }
+
+  claim tight.slots() <= other.slots()
+
+  prove every row in 0..tight.rows() { tight.length(row) <= other.length(row) }
+  prove every row in 0..=tight.rows() { tight.starts[row] <= other.starts[row] }
 }
 
 // Eliminating a pivot fills the entry between any two later rows that reach its column. That entry

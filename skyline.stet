@@ -8,7 +8,7 @@ pub module
 import ./block { Block, Factored, is_linked }
 import ./ordering
 import ./pace { Pace }
-import ./shape { Link, Shape, is_numbering, lower }
+import ./shape { Link, Shape, is_numbering, lower, slots_add_up, tight_is_smallest }
 
 pub type Problem =
   | unknown_station(Text)
@@ -61,21 +61,28 @@ pub type Table {
   block: Block,
   pace: Pace = Pace.new(),
 }
-  claim @row_of.size == @names.size and @block.shape.rows() == @names.size
-  claim is_numbering(@row_of)
-  claim every link in @tunnels.keys() { link.a < link.b and @block.shape.covers(@row_of, link) }
+  claim @row_of.size == @names.size and is_layout(@row_of, @block.shape, @tunnels.keys())
+  claim every link in @tunnels.keys() { link.a < link.b }
   // Only stations and tunnels have values, so a renumbering that carries those over loses nothing.
-  claim every a in 0..@row_of.size {
-    every b in 0..@row_of.size {
-      a == b or is_linked(@tunnels.keys(), a, b) or identical(@block.between(@row_of, a, b), 0.0)
-    }
-  }
+  claim @block.is_zero_outside(@row_of, @tunnels.keys())
 
 // Reserves a table of zeros, with the stations renumbered if that needs a smaller block than their
 // given order. A tunnel may be listed more than once, and from either end.
 pub fn Table.new(stations: [Text], tunnels: [(Text, Text)]) -> Table fails Problem {
   claim succeeds == is_sound_survey(stations, tunnels)
   claim if succeeds { result.stations() == stations }
+
+  // The block is no larger than any that would do for the given order, and it's smaller than all
+  // of those if the stations were renumbered.
+  claim if succeeds {
+    every given: Shape {
+      if suits_given_order(given, stations, tunnels) {
+        result.usage().block_bytes < 8 * given.slots()
+          or (result.usage().block_bytes == 8 * given.slots() and result.is_in_given_order())
+      }
+    }
+  }
+
   claim if succeeds {
     every a: Text {
       every b: Text {
@@ -96,6 +103,13 @@ pub fn Table.new(stations: [Text], tunnels: [(Text, Text)]) -> Table fails Probl
   // Only the better layout gets a block, since the other's might not fit in memory.
   link_list = links.keys()
   given = Layout.new(List.filled_by(names.size, id => u32(id)), link_list)
+  prove every other: Shape {
+    if suits_given_order(other, stations, tunnels) { given.shape.slots() <= other.slots() }
+  } by {
+    prove every link in link_list { other.covers(given.row_of, link) }
+    tight_is_smallest(given.shape, other, given.row_of, link_list)
+  }
+
   layout = smaller_layout(names.size, link_list, given.shape.slots()) else given
   Layout { row_of, shape } = take layout
   Table { names, tunnels: links, row_of, block: Block.new(shape) }
@@ -149,7 +163,15 @@ fn links_of(names: Set<Text>, tunnels: [(Text, Text)]) -> Set<Link> fails Proble
 // Returns the stations' names, in the order that they were given.
 pub fn Table.stations(self) -> List<Text> { @names.keys() }
 
-pub fn Table.usage(self) -> Usage { usage_of(@block.shape) }
+pub fn Table.usage(self) -> Usage {
+  // That's an F64 for each entry of each row, and a Size for each row's start and the last one's
+  // end.
+  claim result.block_bytes == 8 * range_list(0, @names.size).sum(row => @block.shape.length(row))
+  claim result.offset_bytes == 8 * (@names.size + 1)
+
+  proof slots_add_up(@block.shape, @names.size)
+  usage_of(@block.shape)
+}
 
 // Returns the entry for two stations, in either order. It's zero unless it was set.
 pub fn Table.get(self, a: Str, b: Str) -> F64 fails Problem {
@@ -215,6 +237,10 @@ pub fn Table.add_tunnel(edit self, a: Str, b: Str) -> Growth fails Problem {
   }
 
   claim if succeeds {
+    (result.decision is :already_fits) == ((old self).shortfall(a, b) == 0)
+  }
+
+  claim if succeeds {
     spec widened = (old self).usage().block_bytes + 8 * (old self).shortfall(a, b)
     if result.decision is :renumbered {
       @usage().block_bytes < widened
@@ -225,22 +251,53 @@ pub fn Table.add_tunnel(edit self, a: Str, b: Str) -> Growth fails Problem {
 
   link = tunnel_between(@names, a, b)
   before = @usage()
-  decision = @make_room(link)
-  if @tunnels.add(link) { @pace.note_tunnel(@tunnels.size) }
+  decision = @place(link)
+  @pace.note_tunnel(@tunnels.size)
   Growth { decision, before, after: @usage() }
 }
 
-// Gives a slot to a link that isn't yet among the tunnels.
-fn Table.make_room(edit self, link: Link) -> Decision {
+// Adds a link to the tunnels, and gives it a slot.
+fn Table.place(edit self, link: Link) -> Decision {
+  proved require link.a < link.b < @names.size
+
+  claim identical(@names, old @names)
+  claim every a in 0..@names.size {
+    every b in 0..@names.size {
+      identical(@block.between(@row_of, a, b), (old @block).between(old @row_of, a, b))
+        and is_linked(@tunnels.keys(), a, b)
+          == (is_linked((old @tunnels).keys(), a, b)
+            or (min(a, b) == link.a and max(a, b) == link.b))
+    }
+  }
+
+  @tunnels.add(link)
+  prove every a in 0..@names.size {
+    every b in 0..@names.size {
+      is_linked(@tunnels.keys(), a, b)
+        == (is_linked((old @tunnels).keys(), a, b) or (min(a, b) == link.a and max(a, b) == link.b))
+    }
+  }
+
+  prove @block.is_zero_outside(@row_of, @tunnels.keys())
   (row, column) = lower(@row_of[link.a], @row_of[link.b])
   extra = @block.shape.first_column(row) - column
   if extra <= 0 { return :already_fits }
 
   slots = @block.shape.slots()
-  is_worth_trying = @pace.is_worth_trying(extra, slots, @names.size)
-  if is_worth_trying and @renumber_below(slots + extra, link) { return :renumbered }
+  if @pace.is_worth_trying(extra, slots, @names.size) {
+    @pace.note_try(@tunnels.size)
+    if renumber_below(edit @block, edit @row_of, @tunnels.keys(), slots + extra) {
+      return :renumbered
+    }
+  }
 
   @block.widen(row, extra)
+  prove every a in 0..@names.size {
+    every b in 0..@names.size {
+      identical(@block.between(@row_of, a, b), (old @block).between(@row_of, a, b))
+    }
+  }
+
   @pace.note_widening(extra)
   :widened
 }
@@ -254,31 +311,36 @@ pub fn Table.renumber(edit self) -> ignorable Bool {
     @row_of == old @row_of and identical(@block, old @block)
   }
 
-  @renumber_below(@block.shape.slots(), none)
+  @pace.note_try(@tunnels.size)
+  renumber_below(edit @block, edit @row_of, @tunnels.keys(), @block.shape.slots())
 }
 
-fn Table.renumber_below(edit self, slots_to_beat: Int, new_link: Link?) -> Bool {
-  claim identical(@names, old @names) and identical(@tunnels, old @tunnels)
-  claim every a in 0..@row_of.size {
-    every b in 0..@row_of.size {
-      identical(@block.between(@row_of, a, b), (old @block).between(old @row_of, a, b))
+// The block needn't have a slot for each link yet, so this can't be given a whole Table.
+fn renumber_below(
+  edit block: Block,
+  edit row_of: List<u32>,
+  links: [Link],
+  slots_to_beat: Int,
+) -> Bool {
+  proved require block.is_zero_outside(row_of, links)
+
+  claim row_of.size == old row_of.size
+  claim every a in 0..row_of.size {
+    every b in 0..row_of.size {
+      identical(block.between(row_of, a, b), (old block).between(old row_of, a, b))
     }
   }
 
   claim if result {
-    @block.shape.slots() < slots_to_beat
-      and if new_link is some(link) { @block.shape.covers(@row_of, link) }
+    block.shape.slots() < slots_to_beat and is_layout(row_of, block.shape, links)
   } else {
-    @row_of == old @row_of and identical(@block, old @block)
+    row_of == old row_of and identical(block, old block)
   }
 
-  var links = @tunnels.keys()
-  if new_link is some(link) { links.push(link) }
-  @pace.note_try(links.size)
-  layout = smaller_layout(@names.size, links, slots_to_beat) else return false
-  Layout { row_of, shape } = take layout
-  @block = @block.reordered(shape, @row_of, row_of, links)
-  @row_of = row_of
+  layout = smaller_layout(row_of.size, links, slots_to_beat) else return false
+  Layout { row_of: new_row_of, shape } = take layout
+  block = block.reordered(shape, row_of, new_row_of, links)
+  row_of = new_row_of
   true
 }
 
@@ -371,7 +433,11 @@ fn Layout.new(take row_of: List<u32>, links: [Link]) -> Layout {
 
 // Renumbers the stations, and returns the result only if it has fewer slots than `slots_to_beat`.
 fn smaller_layout(stations: Size, links: [Link], slots_to_beat: Int) -> Layout? {
-  claim if result is some(layout) { layout.shape.slots() < slots_to_beat }
+  claim if result is some(layout) {
+    layout.shape.slots() < slots_to_beat
+      and layout.row_of.size == stations
+      and is_layout(layout.row_of, layout.shape, links)
+  }
 
   layout = Layout.new(ordering.reverse_cuthill_mckee(stations, links), links)
   if layout.shape.slots() < slots_to_beat { layout } else { none }
@@ -403,6 +469,14 @@ fn usage_of(shape: Shape) -> Usage {
 }
 
 // The claims above are written in terms of these definitions, which are never compiled.
+
+// Whether each station has a row of its own, and the rows are just long enough for the links.
+spec fn is_layout(row_of: [u32], shape: Shape, links: [Link]) -> Bool {
+  shape.rows() == row_of.size
+    and is_numbering(row_of)
+    and shape.is_tight(row_of, links)
+    and every link in links { shape.covers(row_of, link) }
+}
 
 // What `get` returns. It's zero for a station that isn't there yet.
 pub spec fn Table.entry(self, a: Str, b: Str) -> F64 {
@@ -465,4 +539,17 @@ pub spec fn is_listed(tunnels: [(Text, Text)], a: Str, b: Str) -> Bool {
 
 pub spec fn is_same_pair(a: Str, b: Str, c: Str, d: Str) -> Bool {
   (c == a and d == b) or (c == b and d == a)
+}
+
+// Whether a shape would have a slot for each tunnel, if the stations weren't renumbered.
+spec fn suits_given_order(shape: Shape, stations: [Text], tunnels: [(Text, Text)]) -> Bool {
+  shape.rows() == stations.size and every row in 0..stations.size {
+    every column in 0..row {
+      shape.has_slot(row, column) or not is_listed(tunnels, stations[column], stations[row])
+    }
+  }
+}
+
+pub spec fn Table.is_in_given_order(self) -> Bool {
+  every id, row in @row_of { row == id }
 }
