@@ -117,15 +117,22 @@ pub type Factored { pub readonly shape: Shape, factors: List<F64> }
   claim @factors.size == @shape.slots()
 
 pub fn Block.factor(take self, terms: [Size], max_condition: F64) -> Factored fails ldl.Breakdown {
+  claim if succeeds { identical(result.shape, old @shape) }
+
   Block { shape, values } = take self
   var factors = values
   ldl.factor(shape, edit factors, terms, max_condition)
   Factored { shape, factors }
 }
 
-// Replaces a right side, given by row, with the solution.
-pub fn Factored.solve(self, edit x: [F64]) fails ldl.Breakdown {
+// Turns a right side, given by row, into the solution.
+pub fn Factored.solve(self, take x: List<F64>) -> List<F64> fails ldl.Breakdown {
+  claim if succeeds {
+    result.size == old x.size and every unknown in result { unknown.is_finite() }
+  }
+
   ldl.solve(@shape, @factors, edit x)
+  x
 }
 
 // Whether every entry is as it was in an earlier block, and still has a slot if it had one there.

@@ -186,6 +186,10 @@ inline fn factor_row(shape: Shape, edit values: [F64], row: Int) fails Breakdown
 pub simd fn solve(shape: Shape, factors: [F64], edit x: [F64]) fails Breakdown {
   require x.size == shape.rows()
 
+  claim if succeeds {
+    every unknown in x { unknown.is_finite() }
+  }
+
   for row in 0..x.size {
     entries = off_diagonal(shape, factors, row)
     x[row] -= math.dot(entries, x[row - entries.size..row])
@@ -198,6 +202,8 @@ pub simd fn solve(shape: Shape, factors: [F64], edit x: [F64]) fails Breakdown {
   }
 
   for row in reverse 0..x.size {
+    invariant every done in row..x.size { x[done].is_finite() }
+
     entries = off_diagonal(shape, factors, row)
     known = x[row]
     if not known.is_finite() { fail Breakdown { row } }

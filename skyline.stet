@@ -6,6 +6,7 @@
 pub module
 
 import ./block { Block, Factored, is_linked }
+import ./ldl { Breakdown }
 import ./ordering
 import ./pace { Pace }
 import ./shape { Link, Shape, is_numbering, lower, slots_add_up, tight_is_smallest }
@@ -353,7 +354,18 @@ fn renumber_below(
 pub fn Table.factor(take self, max_condition: F64 = 1e14) -> Factors fails Problem {
   require max_condition >= 1.0
 
-  claim if succeeds { result.usage() == (old self).usage() }
+  claim if succeeds {
+    result.stations() == (old self).stations() and result.usage() == (old self).usage()
+  }
+
+  // The factors are those of this table's block, with each station in the same row.
+  claim if (old @block).factor((old self).diagonal_terms(), max_condition) returns factors {
+    succeeds and identical(result.block, factors) and result.row_of == old @row_of
+  }
+
+  claim if (old @block).factor((old self).diagonal_terms(), max_condition) fails Breakdown { row } {
+    fails :not_positive_definite(name) and is_in_row(old @names, old @row_of, name, row)
+  }
 
   terms = @diagonal_terms()
   Table { names, row_of, block, .. } = take self
@@ -387,6 +399,8 @@ fn Table.writable_entry(self, a: Str, b: Str) -> (Int, Int) fails Problem {
 
 // A factored table, which can solve any number of right sides, such as east, north and height.
 pub type Factors { names: Set<Text>, row_of: List<u32>, block: Factored }
+  claim @row_of.size == @names.size and @block.shape.rows() == @names.size
+  claim is_numbering(@row_of)
 
 // Returns the stations' names, in the order that they were given.
 pub fn Factors.stations(self) -> List<Text> { @names.keys() }
@@ -395,13 +409,33 @@ pub fn Factors.usage(self) -> Usage { usage_of(@block.shape) }
 
 // Returns every station's unknown. A station that's left out of the right side has a zero there.
 pub fn Factors.solve(self, right_side: Map<Text, F64>) -> Map<Text, F64> fails Problem {
+  spec given = @stations().map(name => right_side.get(name) else 0.0)
+
+  claim succeeds == ((every name, _ in right_side { @names.has(name) }) and @can_solve(given))
+  claim if succeeds {
+    result.keys() == @stations() and @solves(given, result.values())
+  }
+
   var values = List.filled(@names.size, 0.0)
-  for name, value in right_side { values[id_of(@names, name)] = value }
+  for name, value in right_side {
+    invariant every id in 0..values.size {
+      identical(values[id], if _rest.has(@names.key_at(id)) { 0.0 } else { given[id] })
+    }
+
+    values[id_of(@names, name)] = value
+  }
+
+  prove identical(values, given)
   @solve_in_order(edit values)
 
   var answers = Map<Text, F64>()
   answers.reserve(values.size)
-  for id, value in values { answers[@names.key_at(id)] = value }
+  for id, value in values {
+    invariant answers.keys() == @stations()[..id] and identical(answers.values(), values[..id])
+
+    answers[@names.key_at(id)] = value
+  }
+
   answers
 }
 
@@ -410,17 +444,38 @@ pub fn Factors.solve(self, right_side: Map<Text, F64>) -> Map<Text, F64> fails P
 pub fn Factors.solve_in_order(self, edit values: [F64]) fails Problem {
   require values.size == @names.size
 
+  claim succeeds == @can_solve(old values)
+  claim if succeeds { @solves(old values, values) } else { identical(values, old values) }
+  claim if fails :right_side_not_finite(name) {
+    @names.position(name) is some(id) and not (old values)[id].is_finite()
+  }
+
+  claim if fails :overflow(name) {
+    @block.solve(by_row(@row_of, old values)) fails Breakdown { row }
+      and is_in_row(@names, @row_of, name, row)
+  }
+
   if values.find_where(value => not value.is_finite()) is some(id) {
     fail :right_side_not_finite(@names.key_at(id))
   }
 
-  var by_row = List.filled(values.size, 0.0)
-  for id, row in @row_of { by_row[row] = values[id] }
-  @block.solve(edit by_row) catch breakdown {
+  unknowns = @block.solve(by_row(@row_of, values)) catch breakdown {
     fail :overflow(@names.key_at(station_in(@row_of, breakdown.row)))
   }
 
-  for id, row in @row_of { values[id] = by_row[row] }
+  for id, row in @row_of { values[id] = unknowns[row] }
+}
+
+// Moves each station's value to its row.
+fn by_row(row_of: [u32], values: [F64]) -> List<F64> {
+  claim result.size == values.size
+  claim if is_numbering(row_of) {
+    every id, row in row_of { identical(result[row], values[id]) }
+  }
+
+  var moved = List.filled(values.size, 0.0)
+  for id, row in row_of { moved[row] = values[id] }
+  moved
 }
 
 // A numbering of the stations, and the rows that it needs.
@@ -552,4 +607,25 @@ spec fn suits_given_order(shape: Shape, stations: [Text], tunnels: [(Text, Text)
 
 pub spec fn Table.is_in_given_order(self) -> Bool {
   every id, row in @row_of { row == id }
+}
+
+// Whether a right side, in the order of `stations`, is finite and can be solved with no overflow.
+pub spec fn Factors.can_solve(self, right_side: [F64]) -> Bool {
+  right_side.size == @names.size
+    and (every value in right_side { value.is_finite() })
+    and @block.solve(by_row(@row_of, right_side)) returns _
+}
+
+// Whether each station's answer is finite, and is what the factors give for its own row.
+pub spec fn Factors.solves(self, right_side: [F64], answers: [F64]) -> Bool {
+  right_side.size == @names.size
+    and answers.size == @names.size
+    and @block.solve(by_row(@row_of, right_side)) returns unknowns
+    and every id, row in @row_of {
+      identical(answers[id], unknowns[row]) and answers[id].is_finite()
+    }
+}
+
+spec fn is_in_row(names: Set<Text>, row_of: [u32], name: Str, row: Int) -> Bool {
+  row_of.get(names.position(name) else -1) is some(own_row) and own_row == row
 }
