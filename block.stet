@@ -23,7 +23,7 @@ pub fn Block.get(self, row: Int, column: Int) -> F64 {
 }
 
 pub fn Block.set(edit self, row: Int, column: Int, value: F64) {
-  require @shape.has_slot(row, column)
+  proved require @shape.has_slot(row, column)
 
   claim identical(@shape, old @shape)
   claim every r: Int {
@@ -47,7 +47,7 @@ pub fn Block.add_row(edit self) {
 
 // Gives a row more zeros at its left end, by sliding it and the later rows along the block.
 pub fn Block.widen(edit self, row: Int, extra: Size) {
-  require 0 <= row < @shape.rows(), extra <= @shape.first_column(row)
+  proved require 0 <= row < @shape.rows(), extra <= @shape.first_column(row)
 
   claim @shape.rows() == (old @shape).rows() and @shape.slots() == (old @shape).slots() + extra
   claim every r in 0..@shape.rows() {
@@ -68,7 +68,8 @@ pub fn Block.widen(edit self, row: Int, extra: Size) {
 // Only the diagonal and the links' entries are carried over, so all the others have to be zero.
 pub fn Block.reordered(self, take shape: Shape, from: [u32], to: [u32], links: [Link]) -> Block {
   require from.size == to.size
-  proved require is_numbering(to)
+  proved require is_numbering(to), is_numbering(from), @shape.rows() == from.size
+  proved require shape.rows() == to.size, every link in links { shape.covers(to, link) }
 
   claim identical(result.shape, old shape)
   claim every a in 0..to.size {
@@ -82,6 +83,7 @@ pub fn Block.reordered(self, take shape: Shape, from: [u32], to: [u32], links: [
 
   var moved = Block.new(shape)
   for station, row in to {
+    invariant identical(moved.shape, old shape)
     invariant every a in 0..to.size {
       every b in 0..to.size {
         identical(
@@ -95,6 +97,7 @@ pub fn Block.reordered(self, take shape: Shape, from: [u32], to: [u32], links: [
   }
 
   for at, link in links {
+    invariant identical(moved.shape, old shape)
     invariant every a in 0..to.size {
       every b in 0..to.size {
         identical(

@@ -1,10 +1,14 @@
 // Factors a skyline as L D L' where it lies, and solves with the factors.
 //
 // L has ones on its diagonal, so D is kept there instead. An entry of L is zero if the table's row
-// is zero up to that column, which is why nothing outside the skyline is ever filled.
+// is zero up to that column, which is why nothing outside the skyline is ever filled. Each entry is
+// read and written by its row and column, through `Shape.slot`, so each is proved to have a slot.
+
+must not panic
 
 import math
 import random
+import cpu/simd512
 import ./shape { Shape }
 
 // The row at which factoring found the equations not to be positive definite, or solving
@@ -14,7 +18,7 @@ pub data Breakdown { row: Int }
 // Replaces the table by its factors. If it fails, the values are left half done. terms[row] is how
 // many numbers may have been summed, and rounded, to make that row's diagonal.
 pub fn factor(shape: Shape, edit values: [F64], terms: [Size], max_condition: F64) fails Breakdown {
-  require terms.size == shape.rows()
+  require values.size == shape.slots(), terms.size == shape.rows()
 
   scales = List.filled_by(shape.rows(), row => pivot_of(shape, values, row).sqrt())
   eliminate(shape, edit values)
@@ -26,6 +30,8 @@ pub fn factor(shape: Shape, edit values: [F64], terms: [Size], max_condition: F6
 // side, and measures how much it's magnified, with the table scaled to have ones on its diagonal.
 fn check_condition(shape: Shape, factors: [F64], scales: [F64], terms: [Size], max_condition: F64)
     fails Breakdown {
+  require factors.size == shape.slots(), scales.size == shape.rows(), terms.size == shape.rows()
+
   // The trial stands for each row's rounding errors. It's positive, since a part that's adrift
   // moves as one, and uneven so that two unknowns that move in opposite ways don't quite cancel.
   var rng = random.new(1)
@@ -49,6 +55,8 @@ fn trial_error(scale: F64, terms: Size, edit rng: random.Rng) -> F64 {
 // Replaces a trial right side with its answer, and fails if that's magnified too much.
 fn try_errors(shape: Shape, factors: [F64], scales: [F64], max_condition: F64, edit x: [F64])
     fails Breakdown {
+  require factors.size == shape.slots(), scales.size == shape.rows(), x.size == shape.rows()
+
   solve(shape, factors, edit x)
   for row, scale in scales {
     if not (x[row] * scale).abs() <= max_condition { fail Breakdown { row } }
@@ -63,6 +71,10 @@ const lanes = 16
 type Lanes = [F64; lanes]
 
 simd fn eliminate(shape: Shape, edit values: [F64]) fails Breakdown {
+  require values.size == shape.slots()
+
+  // Left to itself, the compiler may not make a version for AVX-512, which is about 10% faster.
+  simd512.enable()
   var panel = List<Lanes>()
   for top in 0..shape.rows() by lanes {
     if panel_left_edge(shape, top) is some(left) {
@@ -76,12 +88,16 @@ simd fn eliminate(shape: Shape, edit values: [F64]) fails Breakdown {
 // Returns the first column of the rows from `top`, if they're worth factoring together. They have
 // to fill a quarter of their rectangle, which bounds both the wasted work and the panel's memory.
 inline fn panel_left_edge(shape: Shape, top: Int) -> Int? {
+  require 0 <= top < shape.rows()
+
+  claim if result is some(left) { is_panel(shape, top, left) }
+
   end = top + lanes
   if end > shape.rows() { return none }
   var left = top
   for row in top..end { left = min(left, shape.first_column(row)) }
   slots = shape.starts[end] - shape.starts[top]
-  if 4 * slots >= lanes * (end - left) { left } else { none }
+  if slots >= lanes / 4 * (end - left) { left } else { none }
 }
 
 // Factors the rows from `top` together. Item k of the panel is their column left + k.
@@ -92,12 +108,18 @@ inline fn factor_panel(
   left: Int,
   edit panel: List<Lanes>,
 ) fails Breakdown {
+  require values.size == shape.slots(), 0 <= left <= top <= shape.rows() - lanes
+  proved require is_panel(shape, top, left)
+
+  claim changes_only_rows(shape, old values, values, top, top + lanes)
+
   panel.clear()
   panel.grow_by(top + lanes - left, [0.0; lanes])
   for lane in 0..lanes {
     row = top + lane
-    offset = shape.first_column(row) - left
-    for k, value in values[shape.starts[row]..shape.starts[row + 1]] {
+    first = shape.first_column(row)
+    offset = first - left
+    for k, value in entries_of(shape, values, row, first, row + 1) {
       panel[offset + k][lane] = value
     }
   }
@@ -110,16 +132,18 @@ inline fn factor_panel(
   for lane in 0..lanes {
     row = top + lane
     first = shape.first_column(row)
-    start = shape.starts[row]
+    start = shape.slot(row, first)
     for column in first..row {
-      values[start + (column - first)] =
-        panel[column - left][lane] / pivot_of(shape, values, column)
+      // Calling `slot` in this loop would be slower.
+      at = start + (column - first)
+      prove at == shape.slot(row, column)
+      values[at] = panel[column - left][lane] / pivot_of(shape, values, column)
     }
 
     reduce_column(edit panel[..=row - left], off_diagonal(shape, values, row))
     pivot = panel[row - left][lane]
     if not pivot > 0.0 { fail Breakdown { row } }
-    values[start + (row - first)] = pivot
+    values[shape.slot(row, row)] = pivot
   }
 }
 
@@ -157,34 +181,48 @@ inline fn reduce_column(edit panel: [Lanes], entries: [F64]) {
 
 // Factors a row, given that those above it are done.
 inline fn factor_row(shape: Shape, edit values: [F64], row: Int) fails Breakdown {
-  first = shape.first_column(row)
-  start = shape.starts[row]
-  diagonal = shape.starts[row + 1] - 1
+  proved require values.size == shape.slots(), 0 <= row < shape.rows()
+
+  claim changes_only_rows(shape, old values, values, row, row + 1)
 
   // This leaves a row of L D. Its first entry has nothing to subtract.
+  first = shape.first_column(row)
   for column in first + 1..row {
-    above = off_diagonal(shape, values, column)
-    at = start + (column - first)
-    shared = min(above.size, column - first)
-    values[at] -= math.dot(values[at - shared..at], above[above.size - shared..])
+    from = first_shared_column(shape, row, column)
+    values[shape.slot(row, column)] -= math.dot(
+      entries_of(shape, values, row, from, column),
+      entries_of(shape, values, column, from, column),
+    )
   }
 
-  var pivot = values[diagonal]
+  var pivot = pivot_of(shape, values, row)
   for column in first..row {
-    at = start + (column - first)
+    at = shape.slot(row, column)
     multiplier = values[at] / pivot_of(shape, values, column)
     pivot -= multiplier * values[at]
     values[at] = multiplier
   }
 
   if not pivot > 0.0 { fail Breakdown { row } }
-  values[diagonal] = pivot
+  values[shape.slot(row, row)] = pivot
+}
+
+// Returns the first column that both a row and an earlier one reach.
+inline fn first_shared_column(shape: Shape, row: Int, earlier: Int) -> Int {
+  proved require 0 <= earlier < row < shape.rows()
+
+  // No product is left out unless one of its entries has no slot, and so is zero.
+  claim every column in 0..earlier {
+    (column >= result) == (shape.has_slot(row, column) and shape.has_slot(earlier, column))
+  }
+
+  max(shape.first_column(row), shape.first_column(earlier))
 }
 
 // Replaces a right side, given by row, with the solution. It stops at the first row that overflows,
 // since zero times infinity is NaN, which would spread to rows that have nothing to do with it.
 pub simd fn solve(shape: Shape, factors: [F64], edit x: [F64]) fails Breakdown {
-  require x.size == shape.rows()
+  require factors.size == shape.slots(), x.size == shape.rows()
 
   claim if succeeds {
     every unknown in x { unknown.is_finite() }
@@ -217,10 +255,42 @@ inline fn subtract_multiple(edit from: [F64], entries: [F64], times: F64) {
   for k in 0..from.size { from[k] -= entries[k] * times }
 }
 
+// Returns a row's entries in the columns from..end.
+inline fn entries_of(shape: Shape, values: [F64], row: Int, from: Int, end: Int) -> [F64] {
+  proved require values.size == shape.slots(), shape.has_slot(row, from), from <= end <= row + 1
+
+  claim result.size == end - from
+  claim every column in from..end {
+    shape.has_slot(row, column)
+      and identical(result[column - from], values[shape.slot(row, column)])
+  }
+
+  start = shape.slot(row, from)
+  values[start..start + (end - from)]
+}
+
 inline fn off_diagonal(shape: Shape, values: [F64], row: Int) -> [F64] {
-  values[shape.starts[row]..shape.starts[row + 1] - 1]
+  proved require values.size == shape.slots(), 0 <= row < shape.rows()
+
+  entries_of(shape, values, row, shape.first_column(row), row)
 }
 
 inline fn pivot_of(shape: Shape, values: [F64], row: Int) -> F64 {
-  values[shape.starts[row + 1] - 1]
+  proved require values.size == shape.slots(), 0 <= row < shape.rows()
+
+  values[shape.slot(row, row)]
+}
+
+// Whether there are enough rows from `top` for a panel, and none of them begins before `left`.
+spec fn is_panel(shape: Shape, top: Int, left: Int) -> Bool {
+  0 <= left <= top
+    and top + lanes <= shape.rows()
+    and every row in top..top + lanes { left <= shape.first_column(row) }
+}
+
+// Whether every slot outside the rows top..end is as it was.
+spec fn changes_only_rows(shape: Shape, before: [F64], after: [F64], top: Int, end: Int) -> Bool {
+  0 <= top <= end <= shape.rows() and before.size == after.size and every slot in 0..after.size {
+    shape.starts[top] <= slot < shape.starts[end] or identical(after[slot], before[slot])
+  }
 }

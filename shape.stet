@@ -3,12 +3,21 @@
 // Only the lower triangle is stored. A row runs from its first needed column to the diagonal, with
 // no gaps, and the rows follow one another.
 
+must not panic
+
 // Two different stations, or two different rows, in either order.
 pub data Link { a: u32, b: u32 }
 
+// Stations and rows are numbered in 32 bits.
+pub const max_rows = 0xffff_ffff
+
+// A shape can have more slots than a Size, since one is laid out before it's known to be worth a
+// block.
+pub type Slots = Int where it >= 0
+
 // Row r is the slots starts[r]..starts[r + 1].
-pub type Shape { pub readonly starts: List<Size> }
-  claim @starts.size > 0 and @starts[0] == 0
+pub type Shape { pub readonly starts: List<Slots> }
+  claim 0 < @starts.size <= max_rows + 1 and @starts[0] == 0
   // A row has its diagonal, and doesn't reach past column 0.
   claim every row in 0..@starts.size - 1 { 1 <= @starts[row + 1] - @starts[row] <= row + 1 }
   // No two rows overlap.
@@ -18,12 +27,15 @@ pub type Shape { pub readonly starts: List<Size> }
 
 // Returns the smallest shape that has a slot for each link, if station s is given row row_of[s].
 pub fn Shape.covering(row_of: [u32], links: [Link]) -> Shape {
+  require row_of.size <= max_rows
+  proved require is_numbering(row_of), are_among(links, row_of.size)
+
   claim result.rows() == row_of.size
   claim every link in links { result.covers(row_of, link) }
   claim result.is_tight(row_of, links)
 
   // Each item after the first holds a row's length, until they're added up.
-  var starts = List<Size>.filled(row_of.size + 1, 1)
+  var starts = List<Slots>.filled(row_of.size + 1, 1)
   for at, link in links {
     invariant every row in 0..row_of.size { 1 <= starts[row + 1] <= row + 1 }
     invariant every row in 0..row_of.size { is_needed(row_of, links, row, starts[row + 1]) }
@@ -37,6 +49,7 @@ pub fn Shape.covering(row_of: [u32], links: [Link]) -> Shape {
   spec lengths = starts
   for row in 0..row_of.size {
     invariant every done in 0..row { starts[done + 1] - starts[done] == lengths[done + 1] }
+    invariant 2 * starts[row] <= row * (row + 1)
 
     starts[row + 1] += starts[row]
   }
@@ -49,11 +62,19 @@ pub fn lower(i: Int, j: Int) -> (Int, Int) { (max(i, j), min(i, j)) }
 
 pub fn Shape.rows(self) -> Int { @starts.size - 1 }
 
-pub fn Shape.slots(self) -> Size { @starts[@rows()] }
+pub fn Shape.slots(self) -> Slots { @starts[@rows()] }
 
-pub fn Shape.length(self, row: Int) -> Int { @starts[row + 1] - @starts[row] }
+pub fn Shape.length(self, row: Int) -> Int {
+  proved require 0 <= row < @rows()
 
-pub fn Shape.first_column(self, row: Int) -> Int { row + 1 - @length(row) }
+  @starts[row + 1] - @starts[row]
+}
+
+pub fn Shape.first_column(self, row: Int) -> Int {
+  proved require 0 <= row < @rows()
+
+  row + 1 - @length(row)
+}
 
 pub fn Shape.has_slot(self, row: Int, column: Int) -> Bool {
   0 <= column <= row < @rows() and column >= @first_column(row)
@@ -61,13 +82,15 @@ pub fn Shape.has_slot(self, row: Int, column: Int) -> Bool {
 
 // Returns an entry's position in the block.
 pub fn Shape.slot(self, row: Int, column: Int) -> Int {
-  require @has_slot(row, column)
+  proved require @has_slot(row, column)
 
   @starts[row + 1] - 1 - (row - column)
 }
 
 // Adds a last row that has only its diagonal.
 pub fn Shape.add_row(edit self) {
+  require @rows() < max_rows, @slots() < Int.max_value()
+
   claim @starts == old @starts + [(old self).slots() + 1]
 
   @starts.push(@slots() + 1)
@@ -75,7 +98,9 @@ pub fn Shape.add_row(edit self) {
 
 // Gives a row more slots at its left end.
 pub fn Shape.widen(edit self, row: Int, extra: Size) {
-  require 0 <= row < @rows(), extra <= @first_column(row)
+  proved require 0 <= row < @rows(),
+    extra <= @first_column(row),
+    extra <= Int.max_value() - @slots()
 
   claim @starts.size == old @starts.size
   claim every r in 0..@starts.size {
@@ -105,6 +130,11 @@ pub spec fn is_needed(row_of: [u32], links: [Link], row: Int, length: Int) -> Bo
       and max(row_of[link.a], row_of[link.b]) == row
       and min(row_of[link.a], row_of[link.b]) == row + 1 - length
   }
+}
+
+// Whether each link's ends are among this many stations.
+pub spec fn are_among(links: [Link], stations: Int) -> Bool {
+  every link in links { link.a < stations and link.b < stations }
 }
 
 // Whether each station has a row of its own.
@@ -140,12 +170,40 @@ pub proof fn tight_is_smallest(tight: Shape, other: Shape, row_of: [u32], links:
   prove every row in 0..=tight.rows() { tight.starts[row] <= other.starts[row] }
 }
 
-// Eliminating a pivot fills the entry between any two later rows that reach its column. That entry
-// has a slot, so by induction every entry that solving fills has one.
-pub proof fn fill_has_a_slot(shape: Shape, pivot: Size, row: Size, column: Size) {
-  require pivot < column <= row, shape.has_slot(row, pivot), shape.has_slot(column, pivot)
+// Whether an entry can be other than zero once the first `pivots` rows have been eliminated.
+// Eliminating one fills the entry between any two later rows that have an entry in its column.
+pub spec fn is_filled(row_of: [u32], links: [Link], pivots: Int, row: Int, column: Int) -> Bool {
+  decreases max(pivots, 0)
+
+  if pivots <= 0 { return is_needed(row_of, links, row, row + 1 - column) }
+  pivot = pivots - 1
+  is_filled(row_of, links, pivot, row, column)
+    or (pivot < column
+      and is_filled(row_of, links, pivot, row, pivot)
+      and is_filled(row_of, links, pivot, column, pivot))
+}
+
+// A shape that has a slot for each link has one for every entry that elimination fills.
+pub proof fn fill_has_a_slot(
+  shape: Shape,
+  row_of: [u32],
+  links: [Link],
+  pivots: Size,
+  row: Size,
+  column: Size,
+) {
+  require every link in links { shape.covers(row_of, link) }
+  require column <= row < shape.rows(), is_filled(row_of, links, pivots, row, column)
 
   claim shape.has_slot(row, column)
+
+  if pivots == 0 { return }
+  pivot = pivots - 1
+  if is_filled(row_of, links, pivot, row, column) {
+    fill_has_a_slot(shape, row_of, links, pivot, row, column)
+  } else {
+    fill_has_a_slot(shape, row_of, links, pivot, row, pivot)
+  }
 }
 
 // Each entry that has a slot has its own, inside the block.

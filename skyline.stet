@@ -9,7 +9,9 @@ import ./block { Block, Factored, is_linked }
 import ./ldl { Breakdown }
 import ./ordering
 import ./pace { Pace }
-import ./shape { Link, Shape, is_numbering, lower, slots_add_up, tight_is_smallest }
+import ./shape {
+  Link, Shape, are_among, is_numbering, lower, max_rows, slots_add_up, tight_is_smallest,
+}
 
 pub type Problem =
   | unknown_station(Text)
@@ -39,8 +41,7 @@ Problem is Shown {
   }
 }
 
-// Stations and rows are numbered in 32 bits.
-const max_stations = 0xffff_ffff
+const max_stations = max_rows
 
 // The memory that the rows take up. It leaves out the stations' names and the list of tunnels.
 pub data Usage { block_bytes: Int, offset_bytes: Int }
@@ -323,7 +324,10 @@ fn renumber_below(
   links: [Link],
   slots_to_beat: Int,
 ) -> Bool {
-  proved require block.is_zero_outside(row_of, links)
+  require block.shape.rows() == row_of.size
+  proved require is_numbering(row_of),
+    are_among(links, row_of.size),
+    block.is_zero_outside(row_of, links)
 
   claim row_of.size == old row_of.size
   claim every a in 0..row_of.size {
@@ -482,12 +486,18 @@ fn by_row(row_of: [u32], values: [F64]) -> List<F64> {
 type Layout { row_of: List<u32>, shape: Shape }
 
 fn Layout.new(take row_of: List<u32>, links: [Link]) -> Layout {
+  require row_of.size <= max_rows
+  proved require is_numbering(row_of), are_among(links, row_of.size)
+
   shape = Shape.covering(row_of, links)
   Layout { row_of, shape }
 }
 
 // Renumbers the stations, and returns the result only if it has fewer slots than `slots_to_beat`.
 fn smaller_layout(stations: Size, links: [Link], slots_to_beat: Int) -> Layout? {
+  require stations <= max_rows
+  proved require are_among(links, stations)
+
   claim if result is some(layout) {
     layout.shape.slots() < slots_to_beat
       and layout.row_of.size == stations
