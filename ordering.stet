@@ -1,70 +1,142 @@
 // Reverse Cuthill-McKee ordering, which numbers linked stations close to one another.
 
-import ./shape { Link, is_numbering }
+must not panic
+
+import ./shape { Link, are_among, is_numbering, max_rows }
 
 // Returns a row for each station. It takes little more than linear time on a typical survey.
 pub fn reverse_cuthill_mckee(stations: Size, links: [Link]) -> List<u32> {
+  require stations <= max_rows
+  proved require are_among(links, stations)
+
   claim result.size == stations and is_numbering(result)
+  claim terminates
 
-  invert_and_reverse(cuthill_mckee(stations, links), stations)
-}
-
-// Returns the stations in the order that the sweeps reached them.
-fn cuthill_mckee(stations: Size, links: [Link]) -> List<u32> {
-  graph = Graph.new(stations, links)
-  var search = Search { order: [], is_seen: List.filled(stations, false) }
-  search.order.reserve(stations)
-  for station in 0..stations {
-    if not search.is_seen[station] { search.number_part(graph, u32(station)) }
-  }
-
-  search.order
-}
-
-// Two stations in one row would overwrite each other's values, so this doesn't trust the search.
-fn invert_and_reverse(order: [u32], stations: Size) -> List<u32> {
-  claim result.size == stations and is_numbering(result)
-
+  order = cuthill_mckee(stations, links)
   var row_of = List.filled(stations, u32(0))
-  for position, station in order { row_of[station] = u32(stations - 1 - position) }
-  for station, row in row_of {
-    if order[stations - 1 - row] != station { panic("the search reaches each station once") }
+  for position, station in order {
+    invariant every done in 0..position { row_of[order[done]] == stations - 1 - done }
+
+    row_of[station] = u32(stations - 1 - position)
   }
 
   row_of
 }
 
+// Returns the stations in the order that the sweeps reached them.
+fn cuthill_mckee(stations: Size, links: [Link]) -> List<u32> {
+  require stations <= max_rows
+  proved require are_among(links, stations)
+
+  claim result.size == stations and is_numbering(result)
+  claim every station in 0..stations {
+    any each in result { each == station }
+  }
+
+  graph = Graph.new(stations, links)
+  var search = Search { order: [], is_seen: List.filled(stations, false) }
+  search.order.reserve(stations)
+  for station in 0..stations {
+    invariant search.is_seen.size == stations
+    invariant every done in 0..station { search.is_seen[done] }
+
+    // One pass is always enough, but this way no station's row depends on that.
+    while not search.is_seen[station] {
+      invariant search.is_seen.size == stations
+      invariant every done in 0..station { search.is_seen[done] }
+      decreases stations - search.order.size
+
+      search.number_part(graph, u32(station))
+    }
+  }
+
+  proof pigeonhole(range_list(0, stations), station => station, search.order.map(each => Int(each)))
+  search.order
+}
+
 // Station s's neighbors are neighbors[starts[s]..starts[s + 1]].
 type Graph { starts: List<Size>, neighbors: List<u32> }
+  claim @starts.size > 0
+  claim every station in 0..@stations() {
+    @starts[station] <= @starts[station + 1] <= @neighbors.size
+  }
+  claim every neighbor in @neighbors { neighbor < @stations() }
 
 fn Graph.new(stations: Size, links: [Link]) -> Graph {
+  require stations <= max_rows
+  proved require are_among(links, stations)
+
+  claim result.stations() == stations
+
   var starts = List<Size>.filled(stations + 1, 0)
-  for link in links {
+  for at, link in links {
+    invariant every s in 0..=stations { starts[s] == ends_at(links[..at], s) }
+
     starts[link.a] += 1
     starts[link.b] += 1
   }
 
   // Each run is filled from its end, which leaves `starts` at its beginning.
-  for station in 0..stations { starts[station + 1] += starts[station] }
+  proof ends_add_up(links, 0)
+  for station in 0..stations {
+    invariant every s in 0..=stations {
+      starts[s] == ends_at(links, s) + if s <= station { ends_below(links, s) } else { 0 }
+    }
+
+    proof ends_add_up(links, station)
+    proof ends_add_up(links, station + 1)
+    starts[station + 1] += starts[station]
+  }
+
   var neighbors = List.filled(2 * links.size, u32(0))
-  for link in reverse links {
+  for at, link in reverse links {
+    invariant every s in 0..=stations {
+      starts[s] == ends_below(links, s) + ends_at(links[..at], s)
+    }
+
+    invariant every neighbor in neighbors { neighbor < stations }
+
+    proof ends_add_up(links, link.a)
+    proof ends_add_up(links, link.b)
+    prove ends_at(links[..=at], link.a) == ends_at(links[..at], link.a) + 1 + Int(link.a == link.b)
+    prove ends_at(links[..=at], link.b) == ends_at(links[..at], link.b) + 1 + Int(link.a == link.b)
+    prove ends_at(links[..=at], link.a) <= ends_at(links, link.a)
+    prove ends_at(links[..=at], link.b) <= ends_at(links, link.b)
+    prove starts[link.a] <= neighbors.size and starts[link.b] <= neighbors.size
     starts[link.a] -= 1
     neighbors[starts[link.a]] = link.b
     starts[link.b] -= 1
     neighbors[starts[link.b]] = link.a
   }
 
+  prove every s in 0..stations { starts[s] <= starts[s + 1] <= neighbors.size } by {
+    ends_add_up(links, s)
+  }
+
   Graph { starts, neighbors }
 }
 
+fn Graph.stations(self) -> Int { @starts.size - 1 }
+
 fn Graph.neighbors_of(self, station: Int) -> [u32] {
+  proved require 0 <= station < @stations()
+
   @neighbors[@starts[station]..@starts[station + 1]]
 }
 
-fn Graph.degree(self, station: Int) -> Int { @starts[station + 1] - @starts[station] }
+fn Graph.degree(self, station: Int) -> Int {
+  proved require 0 <= station < @stations()
+
+  @starts[station + 1] - @starts[station]
+}
 
 // The stations that have been reached so far, in Cuthill-McKee order.
 type Search { order: List<u32>, is_seen: List<Bool> }
+  claim @order.size <= @is_seen.size and @order.all_distinct(each => each)
+  claim every each in @order { each < @is_seen.size and @is_seen[each] }
+  claim every station, is_seen in @is_seen {
+    not is_seen or any each in @order { each == station }
+  }
 
 // How many levels a sweep had, and where the last of them begins in the order.
 data Sweep { depth: Int, last_level: Int }
@@ -73,38 +145,107 @@ data Sweep { depth: Int, last_level: Int }
 // end, so it starts again from where it finished for as long as that makes it deeper (George and
 // Liu).
 fn Search.number_part(edit self, graph: Graph, station: u32) {
+  proved require station < graph.stations() == @is_seen.size, not @is_seen[station]
+
+  claim @goes_on_from(old self) and @order.size > old @order.size
+
   begin = @order.size
   var sweep = @sweep_from(graph, station), depth = 1
   while sweep.depth > depth {
+    invariant @goes_on_from(old self) and begin <= sweep.last_level < @order.size
+    invariant sweep.depth <= @is_seen.size
+    decreases @is_seen.size - depth
+
     depth = sweep.depth
     far_end = @order[sweep.last_level..].min_by(each => graph.degree(each))
       else panic("a sweep's last level has a station")
-    for each in @order[begin..] { @is_seen[each] = false }
-    @order.truncate(begin)
+    @forget_from(begin)
     sweep = @sweep_from(graph, far_end)
   }
 }
 
-// Searches breadth first, taking each station's new neighbors from least linked to most.
+// Searches breadth first.
 fn Search.sweep_from(edit self, graph: Graph, root: u32) -> Sweep {
+  proved require root < graph.stations() == @is_seen.size, not @is_seen[root]
+
+  claim @goes_on_from(old self) and old @order.size <= result.last_level < @order.size
+  claim result.depth <= @is_seen.size
+
   var level = @order.size, depth = 1
-  @order.push(root)
-  @is_seen[root] = true
+  @reach(root)
   loop {
+    invariant @goes_on_from(old self) and old @order.size <= level < @order.size
+    invariant 1 <= depth <= level + 1
+    decreases @is_seen.size - level
+
     next_level = @order.size
     for at in level..next_level {
-      found = @order.size
-      for neighbor in graph.neighbors_of(@order[at]) {
-        if @is_seen[neighbor] { continue }
-        @is_seen[neighbor] = true
-        @order.push(neighbor)
-      }
+      invariant @goes_on_from(old self) and next_level <= @order.size
 
-      if @order.size - found > 1 { @order[found..].sort_by(each => graph.degree(each)) }
+      @reach_neighbors(graph, @order[at])
     }
 
     if @order.size == next_level { return Sweep { depth, last_level: level } }
     level = next_level
     depth += 1
   }
+}
+
+// Takes a station's new neighbors, from least linked to most.
+inline fn Search.reach_neighbors(edit self, graph: Graph, station: u32) {
+  proved require station < graph.stations() == @is_seen.size
+
+  claim @goes_on_from(old self)
+
+  found = @order.size
+  for neighbor in graph.neighbors_of(station) {
+    invariant @goes_on_from(old self)
+
+    if not @is_seen[neighbor] { @reach(neighbor) }
+  }
+
+  spec unsorted = @order
+  if @order.size - found > 1 { @order[found..].sort_by(each => graph.degree(each)) }
+  prove is_permutation(@order, unsorted)
+  proof permutation_distinct(@order, unsorted, each => each)
+  proof permutation_has_same_items(@order, unsorted)
+}
+
+inline fn Search.reach(edit self, station: u32) {
+  proved require station < @is_seen.size, not @is_seen[station]
+
+  claim @order == old @order + [station] and @is_seen.size == old @is_seen.size
+
+  @order.push(station)
+  @is_seen[station] = true
+  proof pigeonhole_in_range(@order, each => Int(each), 0, @is_seen.size)
+}
+
+fn Search.forget_from(edit self, begin: Size) {
+  proved require begin <= @order.size
+
+  claim @order == (old @order)[..begin] and @is_seen.size == old @is_seen.size
+  claim every each in (old @order)[begin..] { not @is_seen[each] }
+
+  for each in @order[begin..] { @is_seen[each] = false }
+  @order.truncate(begin)
+}
+
+// Whether this is an earlier search, perhaps with more stations after those that it had.
+spec fn Search.goes_on_from(self, earlier: Search) -> Bool {
+  @is_seen.size == earlier.is_seen.size and earlier.order.is_prefix_of(@order)
+}
+
+spec fn ends_at(links: [Link], station: Int) -> Int {
+  links.count(link => link.a == station) + links.count(link => link.b == station)
+}
+
+spec fn ends_below(links: [Link], station: Int) -> Int {
+  links.count(link => link.a < station) + links.count(link => link.b < station)
+}
+
+proof fn ends_add_up(links: [Link], station: Int) {
+  claim ends_below(links, 0) == 0
+  claim ends_below(links, station + 1) == ends_below(links, station) + ends_at(links, station)
+  claim ends_below(links, station + 1) <= 2 * links.size
 }
