@@ -1,7 +1,7 @@
 // A symmetric table whose rows are kept in one block of memory. It knows rows, and not stations.
 
 import ./ldl
-import ./shape { Link, Shape, is_numbering, lower }
+import ./shape { Link, Shape, is_numbering, lower, max_rows }
 
 pub type Block { pub readonly shape: Shape, values: List<F64> }
   claim @values.size == @shape.slots()
@@ -37,6 +37,8 @@ pub fn Block.set(edit self, row: Int, column: Int, value: F64) {
 
 // Adds a last row that has only a zero on its diagonal.
 pub fn Block.add_row(edit self) {
+  proved require @shape.rows() < max_rows
+
   claim @shape.rows() == (old @shape).rows() + 1 and @shape.slots() == (old @shape).slots() + 1
   claim every row in 0..(old @shape).rows() { @shape.length(row) == (old @shape).length(row) }
   claim @extends(old self)
@@ -120,7 +122,10 @@ pub type Factored { pub readonly shape: Shape, factors: List<F64> }
   claim @factors.size == @shape.slots()
 
 pub fn Block.factor(take self, terms: [Size], max_condition: F64) -> Factored fails ldl.Breakdown {
+  require terms.size == @shape.rows()
+
   claim if succeeds { identical(result.shape, old @shape) }
+  claim if fails ldl.Breakdown { row } { 0 <= row < (old @shape).rows() }
 
   Block { shape, values } = take self
   var factors = values
@@ -130,6 +135,8 @@ pub fn Block.factor(take self, terms: [Size], max_condition: F64) -> Factored fa
 
 // Turns a right side, given by row, into the solution.
 pub fn Factored.solve(self, take x: List<F64>) -> List<F64> fails ldl.Breakdown {
+  require x.size == @shape.rows()
+
   claim if succeeds {
     result.size == old x.size and every unknown in result { unknown.is_finite() }
   }

@@ -20,6 +20,8 @@ pub data Breakdown { row: Int }
 pub fn factor(shape: Shape, edit values: [F64], terms: [Size], max_condition: F64) fails Breakdown {
   require values.size == shape.slots(), terms.size == shape.rows()
 
+  claim if fails Breakdown { row } { 0 <= row < shape.rows() }
+
   scales = List.filled_by(shape.rows(), row => pivot_of(shape, values, row).sqrt())
   eliminate(shape, edit values)
   check_condition(shape, values, scales, terms, max_condition)
@@ -31,6 +33,8 @@ pub fn factor(shape: Shape, edit values: [F64], terms: [Size], max_condition: F6
 fn check_condition(shape: Shape, factors: [F64], scales: [F64], terms: [Size], max_condition: F64)
     fails Breakdown {
   require factors.size == shape.slots(), scales.size == shape.rows(), terms.size == shape.rows()
+
+  claim if fails Breakdown { row } { 0 <= row < shape.rows() }
 
   // The trial stands for each row's rounding errors. It's positive, since a part that's adrift
   // moves as one, and uneven so that two unknowns that move in opposite ways don't quite cancel.
@@ -57,6 +61,8 @@ fn try_errors(shape: Shape, factors: [F64], scales: [F64], max_condition: F64, e
     fails Breakdown {
   require factors.size == shape.slots(), scales.size == shape.rows(), x.size == shape.rows()
 
+  claim if fails Breakdown { row } { 0 <= row < shape.rows() }
+
   solve(shape, factors, edit x)
   for row, scale in scales {
     if not (x[row] * scale).abs() <= max_condition { fail Breakdown { row } }
@@ -72,6 +78,8 @@ type Lanes = [F64; lanes]
 
 simd fn eliminate(shape: Shape, edit values: [F64]) fails Breakdown {
   require values.size == shape.slots()
+
+  claim if fails Breakdown { row } { 0 <= row < shape.rows() }
 
   // Left to itself, the compiler may not make a version for AVX-512, which is about 10% faster.
   simd512.enable()
@@ -227,6 +235,8 @@ pub simd fn solve(shape: Shape, factors: [F64], edit x: [F64]) fails Breakdown {
   claim if succeeds {
     every unknown in x { unknown.is_finite() }
   }
+
+  claim if fails Breakdown { row } { 0 <= row < shape.rows() }
 
   for row in 0..x.size {
     entries = off_diagonal(shape, factors, row)

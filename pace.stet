@@ -40,9 +40,15 @@ pub fn Pace.note_tunnel(edit self, tunnels: Size) {
   }
 }
 
-pub fn Pace.note_widening(edit self, extra: Size) { @widened_by += extra }
+pub fn Pace.note_widening(edit self, extra: Size) {
+  require @widened_by + extra <= 1 << 56
+
+  @widened_by += extra
+}
 
 pub fn Pace.note_try(edit self, tunnels: Size) {
+  claim @widened_by <= 0
+
   @widened_by = 0
   if @tries_left == burst { @earning_from = tunnels }
   @tries_left = max(@tries_left - 1, 0)

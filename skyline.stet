@@ -5,6 +5,9 @@
 
 pub module
 
+must not panic
+must terminate
+
 import ./block { Block, Factored, is_linked }
 import ./ldl { Breakdown }
 import ./ordering
@@ -44,7 +47,7 @@ Problem is Shown {
 const max_stations = max_rows
 
 // The memory that the rows take up. It leaves out the stations' names and the list of tunnels.
-pub data Usage { block_bytes: Int, offset_bytes: Int }
+pub data Usage { block_bytes: Size, offset_bytes: Size }
 
 pub fn Usage.bytes(self) -> Int { @block_bytes + @offset_bytes }
 
@@ -65,6 +68,7 @@ pub type Table {
 }
   claim @row_of.size == @names.size and is_layout(@row_of, @block.shape, @tunnels.keys())
   claim every link in @tunnels.keys() { link.a < link.b }
+  claim @pace.widened_by <= @block.shape.slots()
   // Only stations and tunnels have values, so a renumbering that carries those over loses nothing.
   claim @block.is_zero_outside(@row_of, @tunnels.keys())
 
@@ -383,6 +387,8 @@ pub fn Table.factor(take self, max_condition: F64 = 1e14) -> Factors fails Probl
 // A diagonal is typically a sum with a term for each of its station's tunnels, so a busy station's
 // has more rounding error. This returns the count for each row.
 fn Table.diagonal_terms(self) -> List<Size> {
+  claim result.size == @row_of.size
+
   var terms = List<Size>.filled(@row_of.size, 1)
   for link in @tunnels {
     terms[@row_of[link.a]] += 1
@@ -472,10 +478,10 @@ pub fn Factors.solve_in_order(self, edit values: [F64]) fails Problem {
 
 // Moves each station's value to its row.
 fn by_row(row_of: [u32], values: [F64]) -> List<F64> {
+  proved require values.size == row_of.size, is_numbering(row_of)
+
   claim result.size == values.size
-  claim if is_numbering(row_of) {
-    every id, row in row_of { identical(result[row], values[id]) }
-  }
+  claim every id, row in row_of { identical(result[row], values[id]) }
 
   var moved = List.filled(values.size, 0.0)
   for id, row in row_of { moved[row] = values[id] }
@@ -514,6 +520,11 @@ fn id_of(names: Set<Text>, name: Str) -> u32 fails Problem {
 
 // Returns the id of the station that a row belongs to.
 fn station_in(row_of: [u32], row: Int) -> Int {
+  proved require is_numbering(row_of), 0 <= row < row_of.size <= max_rows
+
+  claim 0 <= result < row_of.size and row_of[result] == row
+
+  proof pigeonhole_in_range(row_of, each => Int(each), 0, row_of.size)
   row_of.find(u32(row)) else panic("every row has a station")
 }
 
@@ -530,6 +541,9 @@ fn tunnel_between(names: Set<Text>, a: Str, b: Str) -> Link fails Problem {
 
 // An F64 and a Size each take 8 bytes.
 fn usage_of(shape: Shape) -> Usage {
+  // A list has room for no more than this.
+  proved require shape.slots() <= 1 << 48
+
   Usage { block_bytes: 8 * shape.slots(), offset_bytes: 8 * shape.starts.size }
 }
 
