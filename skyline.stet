@@ -13,7 +13,8 @@ import ./ldl { Breakdown }
 import ./ordering
 import ./pace { Pace }
 import ./shape {
-  Link, Shape, are_among, is_numbering, lower, max_rows, slots_add_up, tight_is_smallest,
+  Link, Shape, are_among, fill_has_a_slot, is_filled, is_needed, is_numbering, lower, max_rows,
+  slots_add_up, tight_is_smallest,
 }
 
 pub type Problem =
@@ -102,6 +103,8 @@ pub fn Table.new(stations: [Text], tunnels: [(Text, Text)]) -> Table fails Probl
       every b: Text { identical(result.entry(a, b), 0.0) }
     }
   }
+
+  claim if succeeds { result.is_no_larger_than_if_renumbered() }
 
   names = names_of(stations)
   links = links_of(names, tunnels)
@@ -285,6 +288,7 @@ fn Table.place(edit self, link: Link) -> Decision {
   }
 
   prove @block.is_zero_outside(@row_of, @tunnels.keys())
+  prove @block.shape.is_tight(@row_of, @tunnels.keys())
   (row, column) = lower(@row_of[link.a], @row_of[link.b])
   extra = @block.shape.first_column(row) - column
   if extra <= 0 { return :already_fits }
@@ -304,6 +308,9 @@ fn Table.place(edit self, link: Link) -> Decision {
     }
   }
 
+  prove is_needed(@row_of, @tunnels.keys(), row, @block.shape.length(row))
+  prove @block.shape.is_tight(@row_of, @tunnels.keys())
+  prove every each in @tunnels.keys() { @block.shape.covers(@row_of, each) }
   @pace.note_widening(extra)
   :widened
 }
@@ -311,6 +318,7 @@ fn Table.place(edit self, link: Link) -> Decision {
 // Renumbers the stations if that shrinks the block, and returns whether it did.
 pub fn Table.renumber(edit self) -> ignorable Bool {
   claim @holds_same_as(old self) and @stations() == (old self).stations()
+  claim @is_no_larger_than_if_renumbered()
   claim if result {
     @usage().block_bytes < (old self).usage().block_bytes
   } else {
@@ -345,6 +353,9 @@ fn renumber_below(
   } else {
     row_of == old row_of and identical(block, old block)
   }
+
+  claim (if result { block.shape.slots() } else { slots_to_beat })
+    <= Layout.renumbered(row_of.size, links).shape.slots()
 
   layout = smaller_layout(row_of.size, links, slots_to_beat) else return false
   Layout { row_of: new_row_of, shape } = take layout
@@ -499,6 +510,13 @@ fn Layout.new(take row_of: List<u32>, links: [Link]) -> Layout {
   Layout { row_of, shape }
 }
 
+fn Layout.renumbered(stations: Size, links: [Link]) -> Layout {
+  require stations <= max_rows
+  proved require are_among(links, stations)
+
+  Layout.new(ordering.reverse_cuthill_mckee(stations, links), links)
+}
+
 // Renumbers the stations, and returns the result only if it has fewer slots than `slots_to_beat`.
 fn smaller_layout(stations: Size, links: [Link], slots_to_beat: Int) -> Layout? {
   require stations <= max_rows
@@ -510,7 +528,7 @@ fn smaller_layout(stations: Size, links: [Link], slots_to_beat: Int) -> Layout? 
       and is_layout(layout.row_of, layout.shape, links)
   }
 
-  layout = Layout.new(ordering.reverse_cuthill_mckee(stations, links), links)
+  layout = Layout.renumbered(stations, links)
   if layout.shape.slots() < slots_to_beat { layout } else { none }
 }
 
@@ -629,6 +647,11 @@ spec fn suits_given_order(shape: Shape, stations: [Text], tunnels: [(Text, Text)
   }
 }
 
+// Whether reverse Cuthill-McKee would give no smaller a block.
+pub spec fn Table.is_no_larger_than_if_renumbered(self) -> Bool {
+  @block.shape.slots() <= Layout.renumbered(@names.size, @tunnels.keys()).shape.slots()
+}
+
 pub spec fn Table.is_in_given_order(self) -> Bool {
   every id, row in @row_of { row == id }
 }
@@ -652,4 +675,14 @@ pub spec fn Factors.solves(self, right_side: [F64], answers: [F64]) -> Bool {
 
 spec fn is_in_row(names: Set<Text>, row_of: [u32], name: Str, row: Int) -> Bool {
   row_of.get(names.position(name) else -1) is some(own_row) and own_row == row
+}
+
+// However a table was built, grown and renumbered, every entry that elimination fills has a slot.
+pub proof fn table_has_room_for_fill(table: Table, pivots: Size, row: Size, column: Size) {
+  require column <= row < table.names.size
+  require is_filled(table.row_of, table.tunnels.keys(), pivots, row, column)
+
+  claim table.block.shape.has_slot(row, column)
+
+  fill_has_a_slot(table.block.shape, table.row_of, table.tunnels.keys(), pivots, row, column)
 }
