@@ -85,7 +85,6 @@ pub fn Block.reordered(self, take shape: Shape, from: [u32], to: [u32], links: [
 
   var moved = Block.new(shape)
   for station, row in to {
-    invariant identical(moved.shape, old shape)
     invariant every a in 0..to.size {
       every b in 0..to.size {
         identical(
@@ -99,7 +98,6 @@ pub fn Block.reordered(self, take shape: Shape, from: [u32], to: [u32], links: [
   }
 
   for at, link in links {
-    invariant identical(moved.shape, old shape)
     invariant every a in 0..to.size {
       every b in 0..to.size {
         identical(

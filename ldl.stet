@@ -142,8 +142,9 @@ inline fn factor_panel(
     first = shape.first_column(row)
     start = shape.slot(row, first)
     for column in first..row {
-      // Calling `slot` in this loop would be slower.
       at = start + (column - first)
+
+      // Calling `slot` here would be slower, so this is proved to be the same.
       prove at == shape.slot(row, column)
       values[at] = panel[column - left][lane] / pivot_of(shape, values, column)
     }

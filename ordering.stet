@@ -14,11 +14,7 @@ pub fn reverse_cuthill_mckee(stations: Size, links: [Link]) -> List<u32> {
 
   order = cuthill_mckee(stations, links)
   var row_of = List.filled(stations, u32(0))
-  for position, station in order {
-    invariant every done in 0..position { row_of[order[done]] == stations - 1 - done }
-
-    row_of[station] = u32(stations - 1 - position)
-  }
+  for position, station in order { row_of[station] = u32(stations - 1 - position) }
 
   row_of
 }
@@ -37,12 +33,10 @@ fn cuthill_mckee(stations: Size, links: [Link]) -> List<u32> {
   var search = Search { order: [], is_seen: List.filled(stations, false) }
   search.order.reserve(stations)
   for station in 0..stations {
-    invariant search.is_seen.size == stations
     invariant every done in 0..station { search.is_seen[done] }
 
     // One pass is always enough, but this way no station's row depends on that.
     while not search.is_seen[station] {
-      invariant search.is_seen.size == stations
       invariant every done in 0..station { search.is_seen[done] }
       decreases stations - search.order.size
 
@@ -153,7 +147,6 @@ fn Search.number_part(edit self, graph: Graph, station: u32) {
   var sweep = @sweep_from(graph, station), depth = 1
   while sweep.depth > depth {
     invariant @goes_on_from(old self) and begin <= sweep.last_level < @order.size
-    invariant sweep.depth <= @is_seen.size
     decreases @is_seen.size - depth
 
     depth = sweep.depth
@@ -179,11 +172,7 @@ fn Search.sweep_from(edit self, graph: Graph, root: u32) -> Sweep {
     decreases @is_seen.size - level
 
     next_level = @order.size
-    for at in level..next_level {
-      invariant @goes_on_from(old self) and next_level <= @order.size
-
-      @reach_neighbors(graph, @order[at])
-    }
+    for at in level..next_level { @reach_neighbors(graph, @order[at]) }
 
     if @order.size == next_level { return Sweep { depth, last_level: level } }
     level = next_level
@@ -199,16 +188,12 @@ inline fn Search.reach_neighbors(edit self, graph: Graph, station: u32) {
 
   found = @order.size
   for neighbor in graph.neighbors_of(station) {
-    invariant @goes_on_from(old self)
-
     if not @is_seen[neighbor] { @reach(neighbor) }
   }
 
   spec unsorted = @order
   if @order.size - found > 1 { @order[found..].sort_by(each => graph.degree(each)) }
   prove is_permutation(@order, unsorted)
-  proof permutation_distinct(@order, unsorted, each => each)
-  proof permutation_has_same_items(@order, unsorted)
 }
 
 inline fn Search.reach(edit self, station: u32) {

@@ -166,7 +166,6 @@ pub proof fn tight_is_smallest(tight: Shape, other: Shape, row_of: [u32], links:
 
   claim tight.slots() <= other.slots()
 
-  prove every row in 0..tight.rows() { tight.length(row) <= other.length(row) }
   prove every row in 0..=tight.rows() { tight.starts[row] <= other.starts[row] }
 }
 

@@ -684,5 +684,6 @@ pub proof fn table_has_room_for_fill(table: Table, pivots: Size, row: Size, colu
 
   claim table.block.shape.has_slot(row, column)
 
+  // A table's claims give each of its tunnels a slot.
   fill_has_a_slot(table.block.shape, table.row_of, table.tunnels.keys(), pivots, row, column)
 }
