@@ -242,9 +242,9 @@ pub simd fn solve(shape: Shape, factors: [F64], edit x: [F64]) fails Breakdown {
   for row in 0..x.size {
     entries = off_diagonal(shape, factors, row)
     x[row] -= math.dot(entries, x[row - entries.size..row])
-    if not x[row].is_finite() { fail Breakdown { row } }
   }
 
+  // An overflow above has only spread to later rows, so this still finds where it began.
   for row in 0..x.size {
     x[row] /= pivot_of(shape, factors, row)
     if not x[row].is_finite() { fail Breakdown { row } }

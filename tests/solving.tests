@@ -84,6 +84,14 @@ test "an overflow that comes through a tunnel names the station that it reaches"
   expect refusal_of_huge(table, near) == :overflow(far)
 }
 
+test "an overflow in the first pass isn't blamed on a later row that spans it" {
+  var table = with_row_over_others()
+  expect table.add_tunnel("7", "10").decision == :widened
+  table.set("8", "8", 1e22)
+  table.set("5", "8", -1e10)
+  expect refusal_of_huge(table, "5") == :overflow("8")
+}
+
 test "an overflow is named rightly after a renumbering" {
   name = each("A", "B", "C", "D")
   var table = Table.new(["A", "C", "D", "B"], [("A", "B"), ("B", "C"), ("C", "D")])
