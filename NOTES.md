@@ -28,10 +28,11 @@
   tunnel. A tunnel can't join a station to itself. Nothing can be removed.
 - A pair of stations with no tunnel can't be set, even to zero, and even where it has a slot.
 - A value or a right side that's infinite or NaN is refused, and so is an answer that overflows. That
-  names the first station whose number overflowed as the solving went along.
+  names a station where the overflow began, and not one that it would have spread to.
 - A `factor` that fails has still used the table up.
 - Answers can differ in their last digits from one numbering to another, and so can the verdict on a
   table that's right at `max_condition`.
 - It's a caller's mistake, and panics, to give `solve_in_order` the wrong number of values, or
   `factor` a `max_condition` below 1.
-- A table has at most 2^32 - 1 stations. The block has no limit but the machine's memory.
+- A table has at most 2^32 - 1 stations, and as many tunnels, beyond which it has run out of memory.
+  The block has no limit but the machine's memory.

@@ -51,26 +51,39 @@ During a long run of new tunnels, most are widened for without a try at renumber
 rule), so call `renumber()` afterward. A renumbering briefly holds both the old block and the new.
 
 ## What's proved
-These hold for every call that returns.
+- Every call ends, and none panics, except for running out of memory and for two mistakes of yours,
+  which are checked at run time: a `max_condition` below 1, and the wrong number of values for
+  `solve_in_order`.
 - Every station and tunnel has a slot of its own, and so does every entry that elimination can fill.
-  The factors take up the same bytes as the table did.
+  Factoring and solving stay inside the block, each entry that factoring writes is one of its own
+  row's slots, and the factors take up the same bytes as the table did.
+- No row is longer than its tunnels need. The bytes reported are 8 for each slot and each offset.
+- `Table.new` is refused just for a repeated station, a tunnel that doesn't join two different
+  stations, or too many stations. Otherwise it has just the stations and tunnels that you listed, and
+  all zeros. Its block is no larger than the given order needs, and smaller if it was renumbered.
 - `add_station`, `add_tunnel` and `renumber` keep every station and tunnel, and every value bit for
-  bit, under the same names. New entries are zero.
+  bit, under the same names. They add only what you asked for, and its entry is zero.
 - `set` and `add` change just the entry that you name, and `get` returns it.
 - `renumber` is accepted only if it shrinks the block, and `add_tunnel` renumbers only if that's
-  smaller than widening.
+  smaller than widening. After `Table.new` or `renumber`, the block is no larger than the ordering
+  would make it. The ordering gives each station a row of its own.
 - Whether `get`, `set`, `add`, `add_station` or `add_tunnel` is accepted doesn't depend on the
   numbering, and one that's refused changes nothing.
+- `solve` and `solve_in_order` put each station's right side in that station's row, and return that
+  row's answer under its name. Every answer is finite, and a refused right side is left as it was.
+  When `factor` or `solve_in_order` fails, it names the station of the row where the trouble showed.
 
-Those proofs rely on one rule that's checked on every renumbering: each station gets a row of its own.
+The proofs stop at the arithmetic: they follow where each number goes, and not whether it's right.
+They rely on the standard library's claims, and on a few that it only assumes, as of its sort.
 
 ## What's only tested
-- The arithmetic of factoring and solving, and its answers' names, against full-matrix versions and
-  on large surveys with known heights.
-- That singular tables are refused. This is an estimate, from one trial solution.
-- That the ordering makes rows short, that a renumbering is tried when it should be, and that
-  `Table.new` takes the smaller of its two layouts.
-- The conversion from slots to bytes.
+- That the factors are right and the answers satisfy your equations, against full-matrix versions
+  and on large surveys with known heights.
+- That singular tables are refused and sound ones aren't, and where `max_condition` draws the line.
+  This is an estimate, from one or two trial solutions.
+- That the row where trouble shows is one that's at fault.
+- That the ordering makes rows short, and that `add_tunnel` tries a renumbering when NOTES.md says.
+- Which `Problem` the other refusals give, and their wording.
 
 ## Speed
 These are from test/large_surveys.stet with the argument 1000000, on one core of a server processor,
