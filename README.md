@@ -55,8 +55,8 @@ rule), so call `renumber()` afterward. A renumbering briefly holds both the old 
   which are checked at run time: a `max_condition` below 1, and the wrong number of values for
   `solve_in_order`.
 - Every station and tunnel has a slot of its own, and so does every entry that elimination can fill.
-  Factoring and solving stay inside the block, each entry that factoring writes is one of its own
-  row's slots, and the factors take up the same bytes as the table did.
+  Factoring and solving only ask the block for entries that have slots, each step of factoring changes
+  only the rows that it's working on, and the factors take up the same bytes as the table did.
 - No row is longer than its tunnels need. The bytes reported are 8 for each slot and each offset.
 - `Table.new` is refused just for a repeated station, a tunnel that doesn't join two different
   stations, or too many stations. Otherwise it has just the stations and tunnels that you listed, and
