@@ -1,5 +1,6 @@
 // Rounding can make a survey that's adrift look as if it were tied down, and mustn't get it solved.
 
+import random
 import skyline { Table }
 
 // A negative weight takes a leg out again.
@@ -37,4 +38,97 @@ test "a survey with no fixed station is refused however often its legs are measu
   }
 
   expect table.factor() fails :not_positive_definite(_)
+}
+
+// A leg that was measured some number of times. If a and b are the same, it fixes that station.
+data Observation { a: Int, b: Int, weight: F64, times: Int }
+
+fn any_observation(stations: Int, edit rng: random.Rng) -> Observation {
+  a = rng.below(stations)
+  b = if rng.chance(0.2) { a } else { rng.below(stations) }
+  weight = 0.1 + rng.float()
+  if rng.chance(0.05) { return Observation { a, b, weight, times: 3000 } }
+  Observation { a, b, weight: weight * F64(10).powi(rng.below(7)), times: 1 }
+}
+
+// A sign of -1 takes the observation out again.
+fn enter(edit table: Table, seen: Observation, sign: F64) {
+  (a, b, weight) = ("{seen.a}", "{seen.b}", sign * seen.weight)
+  for _ in 0..seen.times {
+    if a == b { table.add(a, a, weight) } else { add_leg(edit table, a, b, weight) }
+  }
+}
+
+// Spoils every entry, and then sets it to zero and enters the observations again.
+fn start_afresh(edit table: Table, observations: [Observation]) {
+  for a in table.stations() {
+    for b in table.stations() {
+      {
+        for amount in [1e30, 1e40] { table.add(a, b, amount) }
+        table.set(b, a, 0.0)
+      } catch :no_tunnel(_, _) {}
+    }
+  }
+
+  for seen in observations { enter(edit table, seen, 1.0) }
+}
+
+// Whether legs lead from each station to a fixed one.
+fn find_tied(stations: Int, observations: [Observation]) -> List<Bool> {
+  var is_tied = List.filled(stations, false)
+  for _ in 0..stations {
+    for seen in observations {
+      if seen.a == seen.b or is_tied[seen.a] or is_tied[seen.b] {
+        is_tied[seen.a] = true
+        is_tied[seen.b] = true
+      }
+    }
+  }
+
+  is_tied
+}
+
+fn expect_right_verdict(table: Table, observations: [Observation]) {
+  stations = table.stations()
+  is_tied = find_tied(stations.size, observations)
+  factors = (copy table).factor() catch problem {
+    expect problem is :not_positive_definite(name)
+      and stations.find(name) is some(at)
+      and not is_tied[at]
+    return
+  }
+
+  expect not is_tied.has(false)
+
+  // If every leg is level and the fixed stations are at 1, then so are all the others.
+  var heights = List.filled(stations.size, 0.0)
+  for seen in observations {
+    if seen.a == seen.b { heights[seen.a] += seen.weight * F64(seen.times) }
+  }
+
+  factors.solve_in_order(edit heights)
+  for height in heights { expect height.is_near(1.0, 1e-3) }
+}
+
+test "whatever was put in and taken out, a survey is solved just if all of it is tied down" {
+  var rng = random.new(each(0..100)), table = Table.new(["0", "1"], [])
+  var observations = List<Observation>()
+  for _ in 0..60 {
+    stations = table.stations().size
+    match rng.below(20) {
+      0 => table.add_station("{stations}")
+      1 => table.renumber()
+      2 => start_afresh(edit table, observations)
+      3..=10 if not observations.is_empty() => {
+        enter(edit table, observations.remove(rng.below(observations.size)), -1.0)
+      }
+      else => {
+        seen = any_observation(stations, edit rng)
+        enter(edit table, seen, 1.0)
+        observations.push(seen)
+      }
+    }
+
+    expect_right_verdict(table, observations)
+  }
 }
