@@ -29,6 +29,8 @@
 - A pair of stations with no tunnel can't be set, even to zero, and even where it has a slot.
 - A value or a right side that's infinite or NaN is refused, and so is an answer that overflows. That
   names a station where the overflow began, and not one that it would have spread to.
+- What `add` has rounded away from an entry counts toward `max_condition` until that entry is `set`.
+  So of two tables that hold the same values, one can be refused for how it came by them.
 - A `factor` that fails has still used the table up.
 - Answers can differ in their last digits from one numbering to another, and so can the verdict on a
   table that's right at `max_condition`.

@@ -36,7 +36,7 @@ demo/main.stet goes further, and adjusts a small mine's heights from its levelin
 | `add_station(name)` | Adds a station. |
 | `add_tunnel(a, b)` | Returns `already_fits`, `widened` or `renumbered`, with the bytes before and after. |
 | `renumber()` | Renumbers if that shrinks the block, and says whether it did. |
-| `usage()` | Returns the bytes in use in the block and its offset table. Names, tunnels and spare capacity aren't counted. |
+| `usage()` | Returns the bytes in use in the block and its offset table. Spare capacity isn't counted, nor are the names and what else is kept for each station and tunnel. |
 | `stations()` | Lists the names in the order that you gave them. |
 | `factor()` | Overwrites the block with its L D L' factors. To keep the table, write `(copy table).factor()`. |
 | `Factors.solve(right_side)` | Solves from a Map by name, as often as you like. A station that's left out has a zero. |
@@ -46,6 +46,10 @@ The equations have to be positive definite, as a survey's normal equations are o
 is tied to a fixed station. Otherwise `factor` fails, and names a station where that showed. It also
 refuses a table so nearly singular that an answer could be mostly rounding error, unless you raise
 its `max_condition`. Every failure is a `Problem`.
+
+Build entries up with `add`, which keeps track of what it rounds away, so that `factor` can tell a
+weak tie from an error. You can take a leg out again by adding its negative. A value that you `set` is
+taken to have no more than one rounding error for its station and each tunnel there.
 
 During a long run of new tunnels, most are widened for without a try at renumbering (NOTES.md has the
 rule), so call `renumber()` afterward. A renumbering briefly holds both the old block and the new.

@@ -119,15 +119,16 @@ pub fn Block.reordered(self, take shape: Shape, from: [u32], to: [u32], links: [
 pub type Factored { pub readonly shape: Shape, factors: List<F64> }
   claim @factors.size == @shape.slots()
 
-pub fn Block.factor(take self, terms: [Size], max_condition: F64) -> Factored fails ldl.Breakdown {
-  require terms.size == @shape.rows()
+pub fn Block.factor(take self, roundings: [F64], max_condition: F64) -> Factored
+    fails ldl.Breakdown {
+  require roundings.size == @shape.rows()
 
   claim if succeeds { identical(result.shape, old @shape) }
   claim if fails ldl.Breakdown { row } { 0 <= row < (old @shape).rows() }
 
   Block { shape, values } = take self
   var factors = values
-  ldl.factor(shape, edit factors, terms, max_condition)
+  ldl.factor(shape, edit factors, roundings, max_condition)
   Factored { shape, factors }
 }
 

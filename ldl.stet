@@ -15,45 +15,51 @@ import ./shape { Shape }
 // overflowed.
 pub data Breakdown { row: Int }
 
-// Replaces the table by its factors. If it fails, the values are left half done. terms[row] is how
-// many numbers may have been summed, and rounded, to make that row's diagonal.
-pub fn factor(shape: Shape, edit values: [F64], terms: [Size], max_condition: F64) fails Breakdown {
-  require values.size == shape.slots(), terms.size == shape.rows()
+// Replaces the table by its factors. If it fails, the values are left half done. roundings[row] is
+// how many rounding errors that row's diagonal may have in it.
+pub fn factor(shape: Shape, edit values: [F64], roundings: [F64], max_condition: F64)
+    fails Breakdown {
+  require values.size == shape.slots(), roundings.size == shape.rows()
 
   claim if fails Breakdown { row } { 0 <= row < shape.rows() }
 
   scales = List.filled_by(shape.rows(), row => pivot_of(shape, values, row).sqrt())
   eliminate(shape, edit values)
-  check_condition(shape, values, scales, terms, max_condition)
+  check_condition(shape, values, scales, roundings, max_condition)
 }
 
 // Rounding often leaves a singular table with a tiny positive pivot, and no test of that pivot
 // alone can tell, since the error may come from much heavier rows. So this solves a trial right
 // side, and measures how much it's magnified, with the table scaled to have ones on its diagonal.
-fn check_condition(shape: Shape, factors: [F64], scales: [F64], terms: [Size], max_condition: F64)
-    fails Breakdown {
-  require factors.size == shape.slots(), scales.size == shape.rows(), terms.size == shape.rows()
+fn check_condition(
+  shape: Shape,
+  factors: [F64],
+  scales: [F64],
+  roundings: [F64],
+  max_condition: F64,
+) fails Breakdown {
+  require factors.size == shape.slots(), scales.size == shape.rows(), roundings.size == shape.rows()
 
   claim if fails Breakdown { row } { 0 <= row < shape.rows() }
 
   // The trial stands for each row's rounding errors. It's positive, since a part that's adrift
   // moves as one, and uneven so that two unknowns that move in opposite ways don't quite cancel.
   var rng = random.new(1)
-  var x = List.filled_by(scales.size, row => trial_error(scales[row], terms[row], edit rng))
+  var x = List.filled_by(scales.size, row => trial_error(scales[row], roundings[row], edit rng))
   try_errors(shape, factors, scales, max_condition, edit x)
 
   // They can still nearly cancel, but the answer then shows which way each one moves. So a second
   // trial pushes each that way (Hager). A survey of heights has no need of it.
   if x.all(moved => moved >= 0.0) { return }
   for row, scale in scales {
-    x[row] = trial_error(scale, terms[row], edit rng).copysign(x[row])
+    x[row] = trial_error(scale, roundings[row], edit rng).copysign(x[row])
   }
 
   try_errors(shape, factors, scales, max_condition, edit x)
 }
 
-fn trial_error(scale: F64, terms: Size, edit rng: random.Rng) -> F64 {
-  scale * F64(terms) * (0.5 + 0.5 * rng.float())
+fn trial_error(scale: F64, roundings: F64, edit rng: random.Rng) -> F64 {
+  scale * roundings * (0.5 + 0.5 * rng.float())
 }
 
 // Replaces a trial right side with its answer, and fails if that's magnified too much.

@@ -47,7 +47,7 @@ test "the factors are a full triangle's, which fills nothing outside the skyline
   shape = any_shape(rows, reach, edit rng)
   var values = any_values(shape, edit rng)
   expected = plain_factor(full_triangle(shape, values))
-  factor(shape, edit values, List<Size>.filled(shape.rows(), 1), 1e14)
+  factor(shape, edit values, List.filled(shape.rows(), 1.0), 1e14)
   for row, entries in expected {
     for column, entry in entries {
       if shape.has_slot(row, column) {
@@ -71,7 +71,7 @@ test "a bad pivot is found in any lane of a panel, and after the last panel" {
   var values = any_values(shape, edit rng)
   values[shape.slot(row, row)] = 0.0
   var found: Int? = none
-  factor(shape, edit values, List<Size>.filled(shape.rows(), 1), 1e14) catch breakdown {
+  factor(shape, edit values, List.filled(shape.rows(), 1.0), 1e14) catch breakdown {
     found = breakdown.row
   }
 

@@ -12,6 +12,7 @@ import ./block { Block, Factored, is_linked }
 import ./ldl { Breakdown }
 import ./ordering
 import ./pace { Pace }
+import ./rounding { Entry, Losses }
 import ./shape {
   Link, Shape, are_among, fill_has_a_slot, is_filled, is_needed, is_numbering, lower, max_rows,
   slots_add_up, tight_is_smallest,
@@ -47,7 +48,7 @@ Problem is Shown {
 
 const max_stations = max_rows
 
-// The memory that the rows take up. It leaves out the stations' names and the list of tunnels.
+// The memory that the rows take up. It leaves out what else is kept for each station and tunnel.
 pub data Usage { block_bytes: Size, offset_bytes: Size }
 
 pub fn Usage.bytes(self) -> Int { @block_bytes + @offset_bytes }
@@ -65,10 +66,12 @@ pub type Table {
   tunnels: Set<Link>,
   row_of: List<u32>,
   block: Block,
+  losses: Losses,
   pace: Pace = Pace.new(),
 }
   claim @row_of.size == @names.size and is_layout(@row_of, @block.shape, @tunnels.keys())
   claim every link in @tunnels.keys() { link.a < link.b }
+  claim @losses.by_station.size == @names.size and @losses.by_tunnel.size == @tunnels.size
   claim @pace.widened_by <= @block.shape.slots()
   // Only stations and tunnels have values, so a renumbering that carries those over loses nothing.
   claim @block.is_zero_outside(@row_of, @tunnels.keys())
@@ -121,7 +124,8 @@ pub fn Table.new(stations: [Text], tunnels: [(Text, Text)]) -> Table fails Probl
 
   layout = smaller_layout(names.size, link_list, given.shape.slots()) else given
   Layout { row_of, shape } = take layout
-  Table { names, tunnels: links, row_of, block: Block.new(shape) }
+  losses = Losses.new(names.size, links.size)
+  Table { names, tunnels: links, row_of, block: Block.new(shape), losses }
 }
 
 fn names_of(stations: [Text]) -> Set<Text> fails Problem {
@@ -197,9 +201,10 @@ pub fn Table.set(edit self, a: Str, b: Str, value: F64) fails Problem {
   claim succeeds == ((old self).is_writable(a, b) and value.is_finite())
   claim if succeeds { @differs_only_at(old self, a, b, value) } else { identical(self, old self) }
 
-  (row, column) = @writable_entry(a, b)
+  (entry, row, column) = @writable_entry(a, b)
   if not value.is_finite() { fail :not_finite(a, b) }
   @block.set(row, column, value)
+  @losses.note_set(entry)
 }
 
 // Adds to the entry that `set` would set.
@@ -209,10 +214,11 @@ pub fn Table.add(edit self, a: Str, b: Str, amount: F64) fails Problem {
   claim succeeds == ((old self).is_writable(a, b) and sum.is_finite())
   claim if succeeds { @differs_only_at(old self, a, b, sum) } else { identical(self, old self) }
 
-  (row, column) = @writable_entry(a, b)
-  value = @block.get(row, column) + amount
-  if not value.is_finite() { fail :not_finite(a, b) }
-  @block.set(row, column, value)
+  (entry, row, column) = @writable_entry(a, b)
+  value = @block.get(row, column)
+  if not (value + amount).is_finite() { fail :not_finite(a, b) }
+  @block.set(row, column, value + amount)
+  @losses.note_sum(entry, value, amount)
 }
 
 // Adds a station that no tunnel reaches yet.
@@ -229,6 +235,7 @@ pub fn Table.add_station(edit self, name: Str) fails Problem {
   if not @names.add(name) { fail :duplicate_station(name) }
   @row_of.push(u32(id))
   @block.add_row()
+  @losses.add_station()
 }
 
 // Makes room for a tunnel's entry, which starts at zero unless the tunnel was there already. If its
@@ -279,7 +286,7 @@ fn Table.place(edit self, link: Link) -> Decision {
     }
   }
 
-  @tunnels.add(link)
+  if @tunnels.add(link) { @losses.add_tunnel() }
   prove every a in 0..@names.size {
     every b in 0..@names.size {
       is_linked(@tunnels.keys(), a, b)
@@ -367,9 +374,10 @@ fn renumber_below(
 // Overwrites the block with its factors, which uses the table up. A caller that goes on using the
 // table has a copy factored instead. It fails if part of the survey isn't tied to a fixed station.
 //
-// A table counts as singular if one rounding error in each term of its diagonal is seen to be
-// magnified more than max_condition times. An F64 has about 16 digits, so beyond the default, an
-// answer could be mostly error.
+// A table counts as singular if its rounding errors are seen to be magnified to more than
+// max_condition times the size of one. Those are one for each station and each end of a tunnel, or
+// what `add` has rounded away where that's more. An F64 has about 16 digits, so beyond the default,
+// an answer could be mostly error.
 pub fn Table.factor(take self, max_condition: F64 = 1e14) -> Factors fails Problem {
   require max_condition >= 1.0
 
@@ -378,44 +386,40 @@ pub fn Table.factor(take self, max_condition: F64 = 1e14) -> Factors fails Probl
   }
 
   // The factors are those of this table's block, with each station in the same row.
-  claim if (old @block).factor((old self).diagonal_terms(), max_condition) returns factors {
+  claim if (old @block).factor((old self).roundings(), max_condition) returns factors {
     succeeds and identical(result.block, factors) and result.row_of == old @row_of
   }
 
-  claim if (old @block).factor((old self).diagonal_terms(), max_condition) fails Breakdown { row } {
+  claim if (old @block).factor((old self).roundings(), max_condition) fails Breakdown { row } {
     fails :not_positive_definite(name) and is_in_row(old @names, old @row_of, name, row)
   }
 
-  terms = @diagonal_terms()
+  roundings = @roundings()
   Table { names, row_of, block, .. } = take self
-  factored = block.factor(terms, max_condition) catch breakdown {
+  factored = block.factor(roundings, max_condition) catch breakdown {
     fail :not_positive_definite(names.key_at(station_in(row_of, breakdown.row)))
   }
 
   Factors { names, row_of, block: factored }
 }
 
-// A diagonal is typically a sum with a term for each of its station's tunnels, so a busy station's
-// has more rounding error. This returns the count for each row.
-fn Table.diagonal_terms(self) -> List<Size> {
+// Returns how many rounding errors each row is taken to have in its diagonal.
+fn Table.roundings(self) -> List<F64> {
   claim result.size == @row_of.size
 
-  var terms = List<Size>.filled(@row_of.size, 1)
-  for link in @tunnels {
-    terms[@row_of[link.a]] += 1
-    terms[@row_of[link.b]] += 1
-  }
-
-  terms
+  diagonals = @row_of.map(row => @block.get(row, row))
+  by_row(@row_of, @losses.roundings(diagonals, @tunnels.keys()))
 }
 
-// A pair with no tunnel is refused even if it happens to have a slot, since another numbering could
-// take that slot away.
-fn Table.writable_entry(self, a: Str, b: Str) -> (Int, Int) fails Problem {
+// Returns an entry with its row and column. A pair with no tunnel is refused even if it happens to
+// have a slot, since another numbering could take that slot away.
+fn Table.writable_entry(self, a: Str, b: Str) -> (Entry, Int, Int) fails Problem {
   first = id_of(@names, a)
   second = id_of(@names, b)
-  if first != second and not @tunnels.has(link_of(first, second)) { fail :no_tunnel(a, b) }
-  lower(@row_of[first], @row_of[second])
+  (row, column) = lower(@row_of[first], @row_of[second])
+  if first == second { return (:station(first), row, column) }
+  at = @tunnels.position(link_of(first, second)) else fail :no_tunnel(a, b)
+  (:tunnel(at), row, column)
 }
 
 // A factored table, which can solve any number of right sides, such as east, north and height.

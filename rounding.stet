@@ -1,0 +1,77 @@
+// Keeps track of how much rounding error each station's equation has in it.
+//
+// A survey that's adrift is singular only if its entries cancel exactly. An error in one acts as a
+// weak tie to a fixed point, so factoring has to know how large a tie could be mere error.
+
+must not panic
+
+import ./shape { Link, are_among }
+
+// An entry that can be written, by its station's id or its tunnel's position.
+pub type Entry = station(Size) | tunnel(Size)
+
+// What adding has rounded away from each entry since it was last set.
+pub type Losses { pub readonly by_station: List<F64>, pub readonly by_tunnel: List<F64> }
+
+pub fn Losses.new(stations: Size, tunnels: Size) -> Losses {
+  Losses { by_station: List.filled(stations, 0.0), by_tunnel: List.filled(tunnels, 0.0) }
+}
+
+pub fn Losses.add_station(edit self) { @by_station.push(0.0) }
+
+pub fn Losses.add_tunnel(edit self) { @by_tunnel.push(0.0) }
+
+// Notes that an entry has been given a new value, which owes nothing to its old one.
+pub fn Losses.note_set(edit self, entry: Entry) {
+  proved require @has(entry)
+
+  match entry {
+    :station(id) => @by_station[id] = 0.0
+    :tunnel(at) => @by_tunnel[at] = 0.0
+  }
+}
+
+// Notes that an entry has become value + amount, which is finite.
+pub fn Losses.note_sum(edit self, entry: Entry, value: F64, amount: F64) {
+  proved require @has(entry)
+
+  match entry {
+    :station(id) => @by_station[id] += lost_in_sum(value, amount)
+    :tunnel(at) => @by_tunnel[at] += lost_in_sum(value, amount)
+  }
+}
+
+// Returns exactly what a + b rounds away (Dekker).
+fn lost_in_sum(a: F64, b: F64) -> F64 {
+  (large, small) = if a.abs() >= b.abs() { (a, b) } else { (b, a) }
+  small - ((large + small) - large)
+}
+
+// Returns each station's error, as a number of roundings of its diagonal. It means nothing unless
+// the diagonals are positive, but then neither can the table be factored.
+pub fn Losses.roundings(self, diagonals: [F64], links: [Link]) -> List<F64> {
+  proved require diagonals.size == @by_station.size, links.size == @by_tunnel.size
+  proved require are_among(links, diagonals.size)
+
+  claim result.size == diagonals.size
+
+  // A caller who sums a diagonal before setting it typically has a term for each tunnel.
+  var terms = List.filled(diagonals.size, 1.0)
+  var lost = List.filled_by(diagonals.size, id => @by_station[id].abs() / diagonals[id])
+  for at, link in links {
+    share = @by_tunnel[at].abs() / diagonals[link.a].sqrt() / diagonals[link.b].sqrt()
+    for id in [link.a, link.b] {
+      terms[id] += 1.0
+      lost[id] += share
+    }
+  }
+
+  List.filled_by(diagonals.size, id => max(terms[id], lost[id] / F64.epsilon()))
+}
+
+pub spec fn Losses.has(self, entry: Entry) -> Bool {
+  match entry {
+    :station(id) => id < @by_station.size
+    :tunnel(at) => at < @by_tunnel.size
+  }
+}

@@ -1,0 +1,27 @@
+import math
+
+test "what a sum loses is found exactly" (a: F64, b: F64) {
+  if (a + b).is_finite() { expect lost_in_sum(a, b) == math.exact_sum([a, b, -(a + b)]) }
+}
+
+test "a station has a rounding for itself and each tunnel, unless adding has lost more" {
+  links = [Link { a: 0, b: 1 }, Link { a: 1, b: 2 }]
+  diagonals = [4.0, 16.0, 1.0]
+  var losses = Losses.new(3, 2)
+  expect losses.roundings(diagonals, links) == [2.0, 3.0, 2.0]
+
+  // A tunnel's loss is measured against both of its ends, and counts for both.
+  losses.note_sum(:tunnel(0), 1e6, -80.0 * F64.epsilon())
+  losses.note_sum(:station(1), -32.0 * F64.epsilon(), 1e6)
+  losses.note_sum(:station(2), 1e6, F64.epsilon())
+  expect losses.roundings(diagonals, links) == [10.0, 12.0, 2.0]
+
+  losses.note_set(:tunnel(0))
+  expect losses.roundings(diagonals, links) == [2.0, 3.0, 2.0]
+}
+
+test "losses in opposite directions make up for one another" {
+  var losses = Losses.new(1, 0)
+  for amount in [1e-12, -1e-12] { losses.note_sum(:station(0), 1e6, amount) }
+  expect losses.roundings([1.0], []) == [1.0]
+}
