@@ -132,3 +132,15 @@ test "whatever was put in and taken out, a survey is solved just if all of it is
     expect_right_verdict(table, observations)
   }
 }
+
+// Below about 2e-308, an F64 has fewer digits the smaller it is.
+test "a survey with no fixed station is refused even if its weights have few digits" {
+  names: List<Text> = ["Portal", "Adit", "Sump", "Winze"]
+  var table = Table.new(names, [])
+  for a, from in names {
+    for to in names[..a] { add_leg(edit table, from, to, 1e-320) }
+  }
+
+  add_leg(edit table, "Portal", "Winze", 2e-320)
+  expect table.factor() fails :not_positive_definite(_)
+}
