@@ -144,3 +144,28 @@ test "a survey with no fixed station is refused even if its weights have few dig
   add_leg(edit table, "Portal", "Winze", 2e-320)
   expect table.factor() fails :not_positive_definite(_)
 }
+
+test "in any unit, a survey is refused if it's adrift, and is never given wrong heights" {
+  exponent = each(-322..=306)
+  unit = "1e{exponent}".to_float() else panic("that's a number")
+  var rng = random.new(1)
+  for _ in 0..20 {
+    var table = Table.new(List.filled_by(6, at => "{at}"), [])
+    for a in 1..6 {
+      for b in [a - 1, rng.below(a)] {
+        add_leg(edit table, "{a}", "{b}", unit * (0.5 + rng.float()))
+      }
+    }
+
+    expect (copy table).factor() fails :not_positive_definite(_)
+
+    table.add("0", "0", unit)
+    factors = table.factor() catch _ {
+      // Only weights with no more than about five digits are too coarse to solve with.
+      expect exponent < -318
+      continue
+    }
+
+    for _, height in factors.solve(Map.of_pairs([("0", unit)])) { expect height.is_near(1.0, 0.02) }
+  }
+}
