@@ -47,8 +47,8 @@ fn lost_in_sum(a: F64, b: F64) -> F64 {
   small - ((large + small) - large)
 }
 
-// Returns each station's error, as a number of roundings of its diagonal. It means nothing unless
-// the diagonals are positive, but then neither can the table be factored.
+// Returns each station's error as a share of its diagonal, in units of one ordinary rounding. That
+// means nothing unless the diagonals are positive, as they are in any table that can be factored.
 pub fn Losses.roundings(self, diagonals: [F64], links: [Link]) -> List<F64> {
   proved require diagonals.size == @by_station.size, links.size == @by_tunnel.size
   proved require are_among(links, diagonals.size)
@@ -66,8 +66,14 @@ pub fn Losses.roundings(self, diagonals: [F64], links: [Link]) -> List<F64> {
     }
   }
 
-  List.filled_by(diagonals.size, id => max(terms[id], lost[id] / F64.epsilon()))
+  List.filled_by(diagonals.size, id => {
+    max(terms[id] * coarseness(diagonals[id]), lost[id] / F64.epsilon())
+  })
 }
+
+// How many times larger a share of this number one rounding is than usual. The very smallest
+// numbers are evenly spaced, and so have fewer digits.
+fn coarseness(number: F64) -> F64 { max(F64.smallest_normal() / number, 1.0) }
 
 pub spec fn Losses.has(self, entry: Entry) -> Bool {
   match entry {
