@@ -1,6 +1,7 @@
 // A loose station has to be found even where the survey around it is only just sound, as a very
 // long one is. A weak tie stands in for the length.
 
+import random
 import skyline { Table }
 
 // Adds an observation of a sum of unknowns, each with its coefficient, to the normal equations.
@@ -31,4 +32,38 @@ fn line_with_side_shot(stations: Int, p: F64, q: F64) -> Table {
 
 test "a loose station is refused in a survey that's only weakly held" {
   expect line_with_side_shot(46, 0.7, 1.6).factor() fails :not_positive_definite(_)
+}
+
+// Returns a sound survey that magnifies errors up to about 2e13 times, with a few loose unknowns
+// that can drift together in any directions. Each of their observations involves a sound station.
+fn any_survey_with_loose_part(edit rng: random.Rng) -> Table {
+  sound = List.filled_by(rng.between(2, 30), at => "sound {at}")
+  loose = List.filled_by(if rng.chance(0.5) { 2 } else { rng.between(3, 6) }, at => "loose {at}")
+  var names = sound + loose
+  rng.shuffle(edit names)
+  var table = Table.new(names, [])
+  for at in 1..sound.size {
+    observe(edit table, [(sound[at], 1.0), (sound[at - 1], -1.0)], 0.5 + rng.float())
+  }
+
+  drift = loose.map(_ => (0.1 + rng.float()) * if rng.chance(0.5) { 1.0 } else { -1.0 })
+  from = sound[rng.below(sound.size)]
+  for a in 1..loose.size {
+    b = rng.below(a)
+    (p, q) = (1.0 / drift[a], -1.0 / drift[b])
+    weight = F64(10).pow(rng.float() * 4.0)
+    observe(edit table, [(loose[a], p), (loose[b], q), (from, -p - q)], weight)
+  }
+
+  var total = 0.0
+  for name in names { total += table.get(name, name) }
+  table.add(sound[0], sound[0], total / 5e12)
+  table
+}
+
+test "a loose part is refused, however it hangs from a survey that's only just sound" {
+  var rng = random.new(each(0..20))
+  for _ in 0..1000 {
+    expect any_survey_with_loose_part(edit rng).factor() fails :not_positive_definite(_)
+  }
 }
