@@ -42,34 +42,49 @@ fn check_condition(
 
   claim if fails Breakdown { row } { 0 <= row < shape.rows() }
 
-  // The trial stands for each row's rounding errors. It's positive, since a part that's adrift
-  // moves as one, and uneven so that two unknowns that move in opposite ways don't quite cancel.
+  // The trial stands for each row's rounding errors. It's uneven, so that two unknowns that move in
+  // opposite ways don't quite cancel.
   var rng = random.new(1)
   var x = List.filled_by(scales.size, row => trial_error(scales[row], roundings[row], edit rng))
-  try_errors(shape, factors, scales, max_condition, edit x)
+  solve_with_worst_signs(shape, factors, edit x)
+  check_magnification(x, scales, max_condition)
 
-  // They can still nearly cancel, but the answer then shows which way each one moves. So a second
-  // trial pushes each that way (Hager). A survey of heights has no need of it.
+  // Earlier rows can still nearly cancel, but the answer then shows which way each one moves. So a
+  // second trial pushes each that way (Hager). A survey of heights has no need of it.
   if x.all(moved => moved >= 0.0) { return }
   for row, scale in scales {
     x[row] = trial_error(scale, roundings[row], edit rng).copysign(x[row])
   }
 
-  try_errors(shape, factors, scales, max_condition, edit x)
+  solve(shape, factors, edit x)
+  check_magnification(x, scales, max_condition)
 }
 
 fn trial_error(scale: F64, roundings: F64, edit rng: random.Rng) -> F64 {
   scale * roundings * (0.5 + 0.5 * rng.float())
 }
 
-// Replaces a trial right side with its answer, and fails if that's magnified too much.
-fn try_errors(shape: Shape, factors: [F64], scales: [F64], max_condition: F64, edit x: [F64])
-    fails Breakdown {
-  require factors.size == shape.slots(), scales.size == shape.rows(), x.size == shape.rows()
+// Solves for errors of the given sizes. Each gets the sign of what the rows above pass on to it, so
+// that a row with a tiny pivot is never left with almost nothing to magnify (as in LINPACK).
+simd fn solve_with_worst_signs(shape: Shape, factors: [F64], edit x: [F64]) fails Breakdown {
+  require factors.size == shape.slots(), x.size == shape.rows()
 
   claim if fails Breakdown { row } { 0 <= row < shape.rows() }
 
-  solve(shape, factors, edit x)
+  for row in 0..x.size {
+    passed_on = from_rows_above(shape, factors, x, row)
+    x[row] = if passed_on < 0.0 { passed_on - x[row] } else { passed_on + x[row] }
+  }
+
+  finish_solving(shape, factors, edit x)
+}
+
+// Fails if a trial's answer has been magnified too much.
+fn check_magnification(x: [F64], scales: [F64], max_condition: F64) fails Breakdown {
+  require x.size == scales.size
+
+  claim if fails Breakdown { row } { 0 <= row < x.size }
+
   for row, scale in scales {
     if not (x[row] * scale).abs() <= max_condition { fail Breakdown { row } }
   }
@@ -245,12 +260,29 @@ pub simd fn solve(shape: Shape, factors: [F64], edit x: [F64]) fails Breakdown {
 
   claim if fails Breakdown { row } { 0 <= row < shape.rows() }
 
-  for row in 0..x.size {
-    entries = off_diagonal(shape, factors, row)
-    x[row] -= math.dot(entries, x[row - entries.size..row])
+  for row in 0..x.size { x[row] += from_rows_above(shape, factors, x, row) }
+  finish_solving(shape, factors, edit x)
+}
+
+// Returns what solving with L adds to a row, given that those above it are done.
+inline fn from_rows_above(shape: Shape, factors: [F64], x: [F64], row: Int) -> F64 {
+  proved require factors.size == shape.slots(), x.size == shape.rows(), 0 <= row < x.size
+
+  entries = off_diagonal(shape, factors, row)
+  -math.dot(entries, x[row - entries.size..row])
+}
+
+// Solves with D and L', once L is done.
+inline fn finish_solving(shape: Shape, factors: [F64], edit x: [F64]) fails Breakdown {
+  proved require factors.size == shape.slots(), x.size == shape.rows()
+
+  claim if succeeds {
+    every unknown in x { unknown.is_finite() }
   }
 
-  // An overflow above has only spread to later rows, so this still finds where it began.
+  claim if fails Breakdown { row } { 0 <= row < shape.rows() }
+
+  // An overflow with L has only spread to later rows, so this still finds where it began.
   for row in 0..x.size {
     x[row] /= pivot_of(shape, factors, row)
     if not x[row].is_finite() { fail Breakdown { row } }
