@@ -67,3 +67,7 @@ test "a loose part is refused, however it hangs from a survey that's only just s
     expect any_survey_with_loose_part(edit rng).factor() fails :not_positive_definite(_)
   }
 }
+
+test "a loose station is named, and not the sound one that it hangs from" {
+  expect line_with_side_shot(29, 1.8, 0.8).factor() fails :not_positive_definite("east" | "north")
+}
