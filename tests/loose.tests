@@ -61,10 +61,12 @@ fn any_survey_with_loose_part(edit rng: random.Rng) -> Table {
   table
 }
 
-test "a loose part is refused, however it hangs from a survey that's only just sound" {
+test "a loose part is refused and named, however it hangs from a survey that's only just sound" {
   var rng = random.new(each(0..20))
   for _ in 0..1000 {
-    expect any_survey_with_loose_part(edit rng).factor() fails :not_positive_definite(_)
+    var refusal: skyline.Problem? = none
+    { _ = any_survey_with_loose_part(edit rng).factor() } catch problem { refusal = problem }
+    expect refusal is some(:not_positive_definite(name)) and name.starts_with("loose")
   }
 }
 
