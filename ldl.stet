@@ -79,15 +79,23 @@ simd fn solve_with_worst_signs(shape: Shape, factors: [F64], edit x: [F64]) fail
   finish_solving(shape, factors, edit x)
 }
 
-// Fails if a trial's answer has been magnified too much.
+// Fails if a trial's answer has been magnified too much. It names the row that moved most, since
+// rounding passes some of a loose part's movement on to sound rows.
 fn check_magnification(x: [F64], scales: [F64], max_condition: F64) fails Breakdown {
   require x.size == scales.size
 
   claim if fails Breakdown { row } { 0 <= row < x.size }
 
+  var worst: Int? = none, limit = max_condition
   for row, scale in scales {
-    if not (x[row] * scale).abs() <= max_condition { fail Breakdown { row } }
+    moved = (x[row] * scale).abs()
+    if not moved <= limit {
+      worst = row
+      limit = moved
+    }
   }
+
+  if worst is some(row) { fail Breakdown { row } }
 }
 
 // Long rows are factored several at a time, one in each lane, so that each row above is read once
