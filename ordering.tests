@@ -14,6 +14,13 @@ test "neighbors go from least linked to most, and the whole order is reversed" {
   expect reverse_cuthill_mckee(7, links) == [1, 4, 2, 3, 5, 6, 0]
 }
 
+test "a sweep starts again from the least linked station of the last level" {
+  // The first sweep ends with 2, 3 and 4, and only 4 has just one link. The sweep from there is no
+  // deeper, so it stands: 4 1 0 2 3.
+  links = links_of([(0, 1), (1, 2), (1, 3), (2, 3), (1, 4)])
+  expect reverse_cuthill_mckee(5, links) == [2, 3, 1, 0, 4]
+}
+
 test "a shuffled line of stations gets two slots a row" (seed: u16) {
   var ids = List.filled_by(50, id => u32(id)), rng = random.new(seed)
   rng.shuffle(edit ids)

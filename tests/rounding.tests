@@ -30,6 +30,15 @@ test "a station is adrift again once its legs are taken out" {
   expect table.factor() fails :not_positive_definite("Sump")
 }
 
+test "what's rounded away from a tunnel's entry doesn't tie a survey down either" {
+  var table = Table.new(["Portal", "Adit"], [])
+  add_leg(edit table, "Portal", "Adit", 0.3)
+  slip = each(1e3, 1e4, 1e5, 1e6, 1e7, 1e8)
+  table.add("Portal", "Adit", slip)
+  table.add("Adit", "Portal", -slip)
+  expect table.factor() fails :not_positive_definite(_)
+}
+
 test "a survey with no fixed station is refused however often its legs are measured" {
   var table = Table.new(["Portal", "Adit", "Sump"], [])
   for _ in 0..10_000 {

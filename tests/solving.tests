@@ -284,3 +284,55 @@ test "a max_condition below 1 is a caller's mistake" {
   limit = each(0.99, F64.nan())
   expect tasks.isolated(() => table.factor(limit).usage()) fails tasks.StopReport { .. }
 }
+
+// The most that any errors in a square's diagonal can be magnified, with the square scaled to have
+// ones there. Each station has one for itself and one for each tunnel.
+fn plain_magnification(square: List<List<F64>>) -> F64 {
+  var moved = List.filled(square.size, 0.0)
+  for pushed, entries in square {
+    error = F64(entries.count(entry => entry != 0.0)) * entries[pushed].sqrt()
+    rows = List.filled_by(square.size, at => square[at] + [if at == pushed { error } else { 0.0 }])
+    for at, answer in plain_solve(rows) { moved[at] += answer.abs() * square[at][at].sqrt() }
+  }
+
+  moved.max() else 0.0
+}
+
+test "a table is refused near its true magnification, and never above it" {
+  var rng = random.new(each(0..500)), names = List.filled_by(rng.between(2, 16), at => "{at}")
+  var square = List.filled(names.size, List.filled(names.size, 0.0)), tunnels = List<(Text, Text)>()
+
+  // It's a tree with one busy station, so it can drift but for a weak tie at that one.
+  square[0][0] = 1e-6
+  for a in 1..names.size {
+    b = if rng.chance(0.7) { 0 } else { rng.below(a) }
+    shared = F64(10).pow(rng.float() * 3.0) * if rng.chance(0.5) { 1.0 } else { -1.0 }
+    tunnels.push((names[a], names[b]))
+    square[a][b] = shared
+    square[b][a] = shared
+    for end in [a, b] { square[end][end] += shared.abs() }
+  }
+
+  var shuffled = copy names
+  rng.shuffle(edit shuffled)
+  var table = Table.new(shuffled, tunnels)
+  for a, entries in square {
+    for b, entry in entries {
+      if entry != 0.0 { table.set(names[a], names[b], entry) }
+    }
+  }
+
+  magnification = plain_magnification(square)
+  expect table.factor(max_condition: 1.01 * magnification) succeeds
+  expect table.factor(max_condition: 0.49 * magnification) fails :not_positive_definite(_)
+}
+
+test "the wrong number of values is a caller's mistake" {
+  sim.allow_panics(1)
+  factors = pair(2.0, -1.0).factor()
+  size = each(0, 1, 3)
+  expect tasks.isolated(() => {
+    var values = List.filled(size, 1.0)
+    factors.solve_in_order(edit values)
+  }) fails tasks.StopReport { .. }
+}
