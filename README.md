@@ -67,7 +67,8 @@ rule), so call `renumber()` afterward. A renumbering briefly holds both the old 
   all zeros. Its block is no larger than the given order needs, and smaller if it was renumbered.
 - `add_station`, `add_tunnel` and `renumber` keep every station and tunnel, and every value bit for
   bit, under the same names. They add only what you asked for, and its entry is zero.
-- `set` and `add` change just the entry that you name, and `get` returns it.
+- `set` and `add` change just the entry that you name, and `get` returns it. They never renumber or
+  change the bytes in use. Nor does `add_station` renumber, and it adds one slot.
 - `renumber` is accepted only if it shrinks the block, and `add_tunnel` renumbers only if that's
   smaller than widening. After `Table.new` or `renumber`, the block is no larger than the ordering
   would make it. The ordering gives each station a row of its own.

@@ -200,6 +200,7 @@ pub fn Table.get(self, a: Str, b: Str) -> F64 fails Problem {
 pub fn Table.set(edit self, a: Str, b: Str, value: F64) fails Problem {
   claim succeeds == ((old self).is_writable(a, b) and value.is_finite())
   claim if succeeds { @differs_only_at(old self, a, b, value) } else { identical(self, old self) }
+  claim @row_of == old @row_of and @usage() == (old self).usage()
 
   (entry, row, column) = @writable_entry(a, b)
   if not value.is_finite() { fail :not_finite(a, b) }
@@ -213,6 +214,7 @@ pub fn Table.add(edit self, a: Str, b: Str, amount: F64) fails Problem {
 
   claim succeeds == ((old self).is_writable(a, b) and sum.is_finite())
   claim if succeeds { @differs_only_at(old self, a, b, sum) } else { identical(self, old self) }
+  claim @row_of == old @row_of and @usage() == (old self).usage()
 
   (entry, row, column) = @writable_entry(a, b)
   value = @block.get(row, column)
@@ -228,6 +230,12 @@ pub fn Table.add_station(edit self, name: Str) fails Problem {
     @stations() == (old self).stations() + [name] and @gains_only(old self, name, name)
   } else {
     identical(self, old self)
+  }
+
+  // No other station moves, and the block gains only the new one's diagonal.
+  claim if succeeds {
+    (old @row_of).is_prefix_of(@row_of)
+      and @usage().block_bytes == (old self).usage().block_bytes + 8
   }
 
   id = @names.size
