@@ -8,6 +8,13 @@
   tables are solved. Others can need rows to be exchanged, which would fill entries that have no slot.
 - **Which stations are distant?** Those whose tunnel would lengthen a row by an eighth of the number
   of stations, rounded down. See the rule on trying a renumbering, below.
+- **Should there be a way to add many tunnels at once?** `add_tunnel` lays the block out and reports
+  its bytes each time, so a long run of tunnels to old stations takes quadratic time. A spur off each
+  of 40,000 stations took 29 s. A call that took a batch could lay it out once, as `Table.new` does.
+- **Do entries that are more than 1e300 times apart have to work?** They aren't refused, and rule 5
+  fails for them. If a station is fixed with a weight of 1e300, a leg from it of weight 1e-20 gives
+  five right digits, and one of 1e-30 is lost altogether. Scaling each row before factoring would mend
+  that, at the cost of another pass over the block.
 
 ## Rules that must always hold
 1. Every entry that solving can fill already has a slot, so solving never grows the block.
@@ -20,15 +27,16 @@
 
 ## Other rules
 - `add_tunnel` tries a renumbering for a distant tunnel. After 16 tries in quick succession, counting
-  calls of `renumber`, it makes only one more each time the tunnels grow by an eighth, or digging
-  would take quadratic time. It always tries if widening since the last try would have doubled the
-  block.
+  calls of `renumber`, it makes only one more each time the tunnels grow by an eighth, or even
+  digging at a single face could take quadratic time. It always tries if widening since the last try
+  would have doubled the block.
 - A renumbering that only ties is rejected.
 - Names are compared byte for byte. A repeated station is refused, and a repeated tunnel is the same
   tunnel. A tunnel can't join a station to itself. Nothing can be removed.
 - A pair of stations with no tunnel can't be set, even to zero, and even where it has a slot.
-- A value or a right side that's infinite or NaN is refused, and so is an answer that overflows. That
-  names a station where the overflow began, and not one that it would have spread to.
+- A value or a right side that's infinite or NaN is refused, and so is an answer if it or a step on the
+  way to it overflows. That names a station where the overflow began, and not one that it would have
+  spread to.
 - What `add` has rounded away from an entry counts toward `max_condition` until that entry is `set`.
   So of two tables that hold the same values, one can be refused for how it came by them.
 - A `factor` that fails has still used the table up.

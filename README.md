@@ -54,6 +54,10 @@ taken to have no more than one rounding error for its station and each tunnel th
 During a long run of new tunnels, most are widened for without a try at renumbering (NOTES.md has the
 rule), so call `renumber()` afterward. A renumbering briefly holds both the old block and the new.
 
+A tunnel among the newest stations is cheap, but one to an old station can cost a pass over the whole
+block. So give `Table.new` all the tunnels that you already know of. The ordering suits long, narrow
+surveys, and not ones that keep forking: 40,000 stations in a balanced tree take 850 MB.
+
 ## What's proved
 - Every call ends, and none panics, except for running out of memory and for two mistakes of yours,
   which are checked at run time: a `max_condition` below 1, and the wrong number of values for
@@ -83,10 +87,12 @@ They rely on the standard library's claims, and on a few that it only assumes, a
 
 ## What's only tested
 - That the factors are right and the answers satisfy your equations, against full-matrix versions
-  and on large surveys with known heights.
+  and on large surveys with known heights. Answers can be wrong, with no refusal, if a tunnel's entry
+  is more than 1e300 times smaller than the diagonal at one of its ends.
 - That singular tables are refused and sound ones aren't, and where `max_condition` draws the line.
-  This is an estimate, from one or two trial solutions.
-- That the row where trouble shows is one that's at fault.
+  This is an estimate, from one or two trial solutions and a tally of what `add` rounded away.
+- That the row where trouble shows is one that's at fault. Now and then it isn't, if the rest of the
+  survey is itself close to `max_condition`.
 - That the ordering makes rows short, and that `add_tunnel` tries a renumbering when NOTES.md says.
 - Which `Problem` the other refusals give, and their wording.
 
@@ -96,6 +102,6 @@ with the stations declared in a random order. Most of the time goes on looking u
 
 | Survey | Stations | Size | `new` | Filling in | `factor` | `solve` |
 |-|-:|-:|-:|-:|-:|-:|
-| Branching drifts | 1,000,000 | 480 MB | 0.7 s | 0.8 s | 0.27 s | 0.24 s |
-| Grid 20 wide | 1,000,000 | 175 MB | 0.9 s | 1.0 s | 0.08 s | 0.20 s |
-| Grid 300 wide | 300,000 | 653 MB | 0.2 s | 0.5 s | 0.62 s | 0.11 s |
+| Branching drifts | 1,000,000 | 480 MB | 0.7 s | 0.9 s | 0.45 s | 0.27 s |
+| Grid 20 wide | 1,000,000 | 175 MB | 0.9 s | 1.0 s | 0.21 s | 0.20 s |
+| Grid 300 wide | 300,000 | 653 MB | 0.2 s | 0.7 s | 0.90 s | 0.15 s |
