@@ -61,13 +61,25 @@ fn any_survey_with_loose_part(edit rng: random.Rng) -> Table {
   table
 }
 
+fn expect_loose_part_named(take table: Table) {
+  var refusal: skyline.Problem? = none
+  { _ = table.factor() } catch problem { refusal = problem }
+  expect refusal is some(:not_positive_definite(name)) and name.starts_with("loose")
+}
+
 test "a loose part is refused and named, however it hangs from a survey that's only just sound" {
   var rng = random.new(each(0..20))
   for _ in 0..1000 {
-    var refusal: skyline.Problem? = none
-    { _ = any_survey_with_loose_part(edit rng).factor() } catch problem { refusal = problem }
-    expect refusal is some(:not_positive_definite(name)) and name.starts_with("loose")
+    expect_loose_part_named(any_survey_with_loose_part(edit rng))
   }
+}
+
+// In these draws, a loose row's pivot is positive, but so small that it spoils the last row's.
+test "a loose part is named even if factoring gets past it" {
+  (seed, skipped) = each((293, 155), (1070, 869), (2409, 514), (2984, 1))
+  var rng = random.new(seed)
+  for _ in 0..skipped { _ = any_survey_with_loose_part(edit rng) }
+  expect_loose_part_named(any_survey_with_loose_part(edit rng))
 }
 
 test "a loose station is named, and not the sound one that it hangs from" {
