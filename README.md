@@ -91,7 +91,7 @@ They rely on the standard library's claims, and on a few that it only assumes, a
   is more than 1e300 times smaller than the diagonal at one of its ends.
 - That singular tables are refused and sound ones aren't, and where `max_condition` draws the line.
   This is an estimate, from one or two trial solutions and a tally of what `add` rounded away.
-- That the row where trouble shows is one that's at fault. Now and then it isn't, if the rest of the
+- That the row where trouble shows is one that's at fault. That's less sure if the rest of the
   survey is itself close to `max_condition`.
 - That the ordering makes rows short, and that `add_tunnel` tries a renumbering when NOTES.md says.
 - Which `Problem` the other refusals give, and their wording.

@@ -24,7 +24,13 @@ pub fn factor(shape: Shape, edit values: [F64], roundings: [F64], max_condition:
   claim if fails Breakdown { row } { 0 <= row < shape.rows() }
 
   scales = List.filled_by(shape.rows(), row => pivot_of(shape, values, row).sqrt())
-  eliminate(shape, edit values)
+  eliminate(shape, edit values) catch breakdown {
+    // An earlier pivot that's mere rounding error can spoil this one, and is then the one to name.
+    moved = List.filled_by(breakdown.row, row => scales[row] / pivot_of(shape, values, row))
+    check_magnification(moved, scales[..breakdown.row], max_condition)
+    fail breakdown
+  }
+
   check_condition(shape, values, scales, roundings, max_condition)
 }
 
