@@ -11,17 +11,14 @@
 - **Should there be a way to add many tunnels at once?** `add_tunnel` lays the block out and reports
   its bytes each time, so a long run of tunnels to old stations takes quadratic time. A spur off each
   of 40,000 stations took 29 s. A call that took a batch could lay it out once, as `Table.new` does.
-- **Do entries that are more than 1e300 times apart have to work?** They aren't refused, and rule 5
-  fails for them. If a station is fixed with a weight of 1e300, a leg from it of weight 1e-20 gives
-  five right digits, and one of 1e-30 is lost altogether. Scaling each row before factoring would mend
-  that, at the cost of another pass over the block.
 
 ## Rules that must always hold
 1. Every entry that solving can fill already has a slot, so solving never grows the block.
 2. Stations are renumbered only if that makes the block smaller.
 3. I always use my own station names, and which entries I can set doesn't depend on the numbering.
 4. Growing or reordering the table keeps every value that I stored, bit for bit.
-5. An answer satisfies my equations, to within rounding. If they don't determine one, I'm told so.
+5. An answer satisfies my equations to within rounding, or I'm refused, whatever the sizes of the
+   entries. If they don't determine one, I'm told so.
 6. The bytes reported are those that the rows and their offset table take up.
 7. A change that's refused leaves the table as it was.
 

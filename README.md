@@ -47,6 +47,18 @@ is tied to a fixed station. Otherwise `factor` fails, and names a station where 
 refuses a table so nearly singular that an answer could be mostly rounding error, unless you raise
 its `max_condition`. Every failure is a `Problem`.
 
+Entries and right sides can be of any sizes. Where that could have spoiled an answer, solving puts it
+back into your equations, and corrects it until each holds to within rounding. That's a few roundings
+of the equation's own terms, or, for an error that underflow can't have caused, about 1e-12 of those
+terms or of the largest unknown. The limits are these, and each refusal names a station:
+
+- If two stations' own entries are more than 1e600 times apart, or one is below 1e-308, `factor` may
+  refuse a sound table as `not_positive_definite`.
+- If an answer or a step on the way to it is above 1.8e308, solving fails with `overflow`. An unknown
+  below 1e-308 has fewer digits, and one below 5e-324 is zero.
+- If an equation still doesn't hold after 64 corrections, solving fails with `too_far_apart`. Each
+  correction takes about as long as solving. No table is known to need that many.
+
 Build entries up with `add`, which keeps track of what it rounds away, so that `factor` can tell a
 weak tie from an error. You can take a leg out again by adding its negative. A value that you `set` is
 taken to have no more than one rounding error for its station and each tunnel there.
@@ -81,14 +93,16 @@ surveys, and not ones that keep forking: 40,000 stations in a balanced tree take
 - `solve` and `solve_in_order` put each station's right side in that station's row, and return that
   row's answer under its name. Every answer is finite, and a refused right side is left as it was.
   When `factor` or `solve_in_order` fails, it names the station of the row where the trouble showed.
+- The factors keep a copy of every station's and tunnel's entry. Each answer is checked against those
+  before it's returned, unless a bound on what underflow could have cost it says that there's no need.
 
 The proofs stop at the arithmetic: they follow where each number goes, and not whether it's right.
 They rely on the standard library's claims, and on a few that it only assumes, as of its sort.
 
 ## What's only tested
 - That the factors are right and the answers satisfy your equations, against full-matrix versions
-  and on large surveys with known heights. Answers can be wrong, with no refusal, if a tunnel's entry
-  is more than 1e300 times smaller than the diagonal at one of its ends.
+  and on large surveys with known heights. That includes entries and right sides from the whole range
+  of an F64, and so the arithmetic of the check and of the bound that spares it.
 - That singular tables are refused and sound ones aren't, and where `max_condition` draws the line.
   This is an estimate, from one or two trial solutions and a tally of what `add` rounded away.
 - That the row where trouble shows is one that's at fault. That's less sure if the rest of the

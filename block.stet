@@ -1,7 +1,8 @@
 // A symmetric table whose rows are kept in one block of memory. It knows rows, and not stations.
 
+import ./equations { Coupling, Equations, Unmet }
 import ./ldl
-import ./shape { Link, Shape, is_numbering, lower, max_rows }
+import ./shape { Link, Shape, are_among, is_numbering, lower, max_rows }
 
 pub type Block { pub readonly shape: Shape, values: List<F64> }
   claim @values.size == @shape.slots()
@@ -115,33 +116,63 @@ pub fn Block.reordered(self, take shape: Shape, from: [u32], to: [u32], links: [
   moved
 }
 
-// A block that has been overwritten by its factors.
-pub type Factored { pub readonly shape: Shape, factors: List<F64> }
-  claim @factors.size == @shape.slots()
+// Returns a copy of the diagonal and the links' entries, if station s is in row row_of[s].
+pub fn Block.equations(self, row_of: [u32], links: [Link]) -> Equations {
+  proved require @shape.rows() == row_of.size, is_numbering(row_of), are_among(links, row_of.size)
 
-pub fn Block.factor(take self, roundings: [F64], max_condition: F64) -> Factored
-    fails ldl.Breakdown {
-  require roundings.size == @shape.rows()
+  claim result.diagonals.size == row_of.size and result.couplings.size == links.size
+  claim every row, diagonal in result.diagonals { identical(diagonal, @get(row, row)) }
+  claim every at, link in links {
+    result.couplings[at].rows == Link { a: row_of[link.a], b: row_of[link.b] }
+      and identical(result.couplings[at].value, @between(row_of, link.a, link.b))
+  }
+
+  // Finding every row first lets the processor wait for many reads at once.
+  var couplings = List.filled_by(links.size, at => {
+    Coupling { rows: Link { a: row_of[links[at].a], b: row_of[links[at].b] }, value: 0.0 }
+  })
+
+  for edit coupling in couplings {
+    (row, column) = lower(coupling.rows.a, coupling.rows.b)
+    coupling.value = @get(row, column)
+  }
+
+  Equations.new(List.filled_by(row_of.size, row => @get(row, row)), couplings)
+}
+
+// A block that has been overwritten by its factors.
+pub type Factored { pub readonly shape: Shape, factors: List<F64>, equations: Equations }
+  claim @factors.size == @shape.slots() and @equations.diagonals.size == @shape.rows()
+
+pub fn Block.factor(
+  take self,
+  take equations: Equations,
+  roundings: [F64],
+  max_condition: F64,
+) -> Factored fails ldl.Breakdown {
+  require equations.diagonals.size == @shape.rows(), roundings.size == @shape.rows()
 
   claim if succeeds { identical(result.shape, old @shape) }
+  claim if succeeds { identical(result.equations, old equations) }
   claim if fails ldl.Breakdown { row } { 0 <= row < (old @shape).rows() }
 
   Block { shape, values } = take self
   var factors = values
   ldl.factor(shape, edit factors, roundings, max_condition)
-  Factored { shape, factors }
+  Factored { shape, factors, equations }
 }
 
 // Turns a right side, given by row, into the solution.
-pub fn Factored.solve(self, take x: List<F64>) -> List<F64> fails ldl.Breakdown {
-  require x.size == @shape.rows()
+pub fn Factored.solve(self, right_side: [F64]) -> List<F64> fails ldl.Breakdown | Unmet {
+  require right_side.size == @shape.rows()
 
   claim if succeeds {
-    result.size == old x.size and every unknown in result { unknown.is_finite() }
+    result.size == right_side.size and every unknown in result { unknown.is_finite() }
   }
 
-  ldl.solve(@shape, @factors, edit x)
-  x
+  claim if succeeds { @equations.accepts(right_side, result) }
+
+  @equations.solve(@shape, @factors, right_side)
 }
 
 // Whether every entry is as it was in an earlier block, and still has a slot if it had one there.

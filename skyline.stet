@@ -9,6 +9,7 @@ must not panic
 must terminate
 
 import ./block { Block, Factored, is_linked }
+import ./equations { Unmet }
 import ./ldl { Breakdown }
 import ./ordering
 import ./pace { Pace }
@@ -28,6 +29,7 @@ pub type Problem =
   | not_positive_definite(Text)
   | right_side_not_finite(Text)
   | overflow(Text)
+  | too_far_apart(Text)
 
 Problem is Shown {
   fn text(self) -> Text {
@@ -42,6 +44,7 @@ Problem is Shown {
         "the equations aren't positive definite at {name}, or are singular to within max_condition"
       :right_side_not_finite(name) => "the right side for {name} isn't a finite number"
       :overflow(name) => "solving for {name} overflowed"
+      :too_far_apart(name) => "the entries are too far apart to satisfy the equation for {name}"
     }
   }
 }
@@ -393,18 +396,23 @@ pub fn Table.factor(take self, max_condition: F64 = 1e14) -> Factors fails Probl
     result.stations() == (old self).stations() and result.usage() == (old self).usage()
   }
 
-  // The factors are those of this table's block, with each station in the same row.
-  claim if (old @block).factor((old self).roundings(), max_condition) returns factors {
+  // The factors are those of this table's block, with each station in the same row, and answers
+  // will be checked against its entries.
+  spec entries = (old @block).equations(old @row_of, (old @tunnels).keys())
+  spec errors = (old self).roundings(entries.diagonals)
+
+  claim if (old @block).factor(entries, errors, max_condition) returns factors {
     succeeds and identical(result.block, factors) and result.row_of == old @row_of
   }
 
-  claim if (old @block).factor((old self).roundings(), max_condition) fails Breakdown { row } {
+  claim if (old @block).factor(entries, errors, max_condition) fails Breakdown { row } {
     fails :not_positive_definite(name) and is_in_row(old @names, old @row_of, name, row)
   }
 
-  roundings = @roundings()
+  equations = @block.equations(@row_of, @tunnels.keys())
+  roundings = @roundings(equations.diagonals)
   Table { names, row_of, block, .. } = take self
-  factored = block.factor(roundings, max_condition) catch breakdown {
+  factored = block.factor(equations, roundings, max_condition) catch breakdown {
     fail :not_positive_definite(names.key_at(station_in(row_of, breakdown.row)))
   }
 
@@ -412,11 +420,12 @@ pub fn Table.factor(take self, max_condition: F64 = 1e14) -> Factors fails Probl
 }
 
 // Returns how many rounding errors each row is taken to have in its diagonal.
-fn Table.roundings(self) -> List<F64> {
+fn Table.roundings(self, diagonals: [F64]) -> List<F64> {
+  require diagonals.size == @row_of.size
+
   claim result.size == @row_of.size
 
-  diagonals = @row_of.map(row => @block.get(row, row))
-  by_row(@row_of, @losses.roundings(diagonals, @tunnels.keys()))
+  by_row(@row_of, @losses.roundings(@row_of.map(row => diagonals[row]), @tunnels.keys()))
 }
 
 // Returns an entry with its row and column. A pair with no tunnel is refused even if it happens to
@@ -488,12 +497,20 @@ pub fn Factors.solve_in_order(self, edit values: [F64]) fails Problem {
       and is_in_row(@names, @row_of, name, row)
   }
 
+  claim if fails :too_far_apart(name) {
+    @block.solve(by_row(@row_of, old values)) fails Unmet { row }
+      and is_in_row(@names, @row_of, name, row)
+  }
+
   if values.find_where(value => not value.is_finite()) is some(id) {
     fail :right_side_not_finite(@names.key_at(id))
   }
 
-  unknowns = @block.solve(by_row(@row_of, values)) catch breakdown {
-    fail :overflow(@names.key_at(station_in(@row_of, breakdown.row)))
+  unknowns = @block.solve(by_row(@row_of, values)) catch failure {
+    match failure {
+      Breakdown { row } => fail :overflow(@names.key_at(station_in(@row_of, row)))
+      Unmet { row } => fail :too_far_apart(@names.key_at(station_in(@row_of, row)))
+    }
   }
 
   for id, row in @row_of { values[id] = unknowns[row] }
@@ -668,7 +685,7 @@ pub spec fn Table.is_in_given_order(self) -> Bool {
   every id, row in @row_of { row == id }
 }
 
-// Whether a right side, in the order of `stations`, is finite and can be solved with no overflow.
+// Whether a right side, in the order of `stations`, is finite and can be solved for.
 pub spec fn Factors.can_solve(self, right_side: [F64]) -> Bool {
   right_side.size == @names.size
     and (every value in right_side { value.is_finite() })

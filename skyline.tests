@@ -182,6 +182,7 @@ test "a refusal names the stations that it's about" {
     :not_positive_definite("Adit"),
     :right_side_not_finite("Adit"),
     :overflow("Adit"),
+    :too_far_apart("Adit"),
   )
 
   expect "{problem}".contains("Adit")

@@ -201,3 +201,41 @@ test "a heavy station's rounding doesn't swamp a light one's equation" {
     expect imbalance(entries, right_side[at], answers, largest_of(answers)) < 1e-11
   }
 }
+
+test "a huge height elsewhere doesn't hide one that was lost" {
+  var rng = random.new(each(0..12))
+  square: Square = [[1e300, -1e-30, 0.0], [-1e-30, 1e-30, 0.0], [0.0, 0.0, 1.0]]
+  expect solve(square, [4.12e302, 0.0, 1e300], edit rng)[1].is_near(412.0, 1e-9)
+}
+
+// Each station of the ring is held so firmly that it moves a 100th as far as the one before.
+test "a push that fades to nothing is followed all the way, and isn't refused" {
+  var rng = random.new(1), square = List.filled(700, List.filled(700, 0.0))
+  unit = each(1e-200, 1.0)
+  for at in 0..700 {
+    square[at][at] = 100.0 * unit
+    square[at][(at + 1) % 700] = -unit
+    square[(at + 1) % 700][at] = -unit
+  }
+
+  right_side = [each(412.0, 1e300) * unit] + List.filled(699, 0.0)
+  answers = solve(square, right_side, edit rng)
+  expect answers[350] == 0.0
+  for at, entries in square {
+    expect imbalance(entries, right_side[at], answers, F64.smallest_normal()) < 1e-14
+  }
+}
+
+test "own entries more than 1e600 times apart are solved, or refused by name" {
+  var table = Table.new(each("Portal Adit", "Adit Portal").words().map(name => "{name}"), [])
+  _ = table.add_tunnel("Portal", "Adit")
+  table.set("Portal", "Portal", 1e305)
+  table.set("Adit", "Adit", 1e-315)
+  table.set("Portal", "Adit", -5e-6)
+  if table.stations()[0] == "Adit" {
+    expect table.factor() fails :not_positive_definite("Portal")
+  } else {
+    answers = table.factor().solve(Map.of_pairs([("Portal", 0.75e5)]))
+    expect answers["Adit"].is_near(5e9, 100.0)
+  }
+}
