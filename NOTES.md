@@ -1,32 +1,32 @@
 # Notes
 
 ## Open questions about the spec
-- **What does a renumbering have to shrink?** When a new tunnel is being placed, it's compared with
-  the block that widening would give, since the old block has no slot for that tunnel. So the block
-  can end up larger than before the tunnel, but never larger than widening would leave it.
-- **Which symmetric equations?** A survey's normal equations are positive definite, and only such
-  tables are solved. Others can need rows to be exchanged, which would fill entries that have no slot.
-- **Which stations are distant?** Those whose tunnel would lengthen a row by an eighth of the number
-  of stations, rounded down. See the rule on trying a renumbering, below.
-- **Should there be a way to add many tunnels at once?** `add_tunnel` lays the block out and reports
-  its bytes each time, so a long run of tunnels to old stations takes quadratic time. A spur off each
-  of 40,000 stations took 29 s. A call that took a batch could lay it out once, as `Table.new` does.
+None.
 
 ## Rules that must always hold
 1. Every entry that solving can fill already has a slot, so solving never grows the block.
-2. Stations are renumbered only if that makes the block smaller.
+2. Stations are renumbered only if that makes the block smaller. For new tunnels, that's smaller than
+   widening would leave it, since the old block has no slots for them. So the block can grow as it's
+   renumbered, but a tunnel or a list of them never leaves it larger than widening would.
 3. I always use my own station names, and which entries I can set doesn't depend on the numbering.
 4. Growing or reordering the table keeps every value that I stored, bit for bit.
 5. An answer satisfies my equations to within rounding, or I'm refused, whatever the sizes of the
    entries. If they don't determine one, I'm told so.
 6. The bytes reported are those that the rows and their offset table take up.
-7. A change that's refused leaves the table as it was.
+7. A change that's refused leaves the table as it was. A list of tunnels goes in whole or not at all.
 
 ## Other rules
+- Only positive definite equations are solved. Others can need rows to be exchanged, which would fill
+  entries that have no slot.
+- A tunnel is distant if it would lengthen a row by an eighth of the number of stations, rounded down.
 - `add_tunnel` tries a renumbering for a distant tunnel. After 16 tries in quick succession, counting
-  calls of `renumber`, it makes only one more each time the tunnels grow by an eighth, or even
-  digging at a single face could take quadratic time. It always tries if widening since the last try
-  would have doubled the block.
+  those of `renumber` and `add_tunnels`, it makes only one more each time the tunnels grow by an
+  eighth, or even digging at a single face could take quadratic time. It always tries if widening
+  since the last try would have doubled the block.
+- `add_tunnels` makes one try if any row has to grow, however short the tunnels and however many tries
+  came before, and otherwise none. Its new tunnels earn tries back as if they'd been added one by one
+  before that try. If it then widens, that counts as widening since the last try.
+- A list of tunnels is refused with the `Problem` that `add_tunnel` gives for its first bad pair.
 - A renumbering that only ties is rejected.
 - Names are compared byte for byte. A repeated station is refused, and a repeated tunnel is the same
   tunnel. A tunnel can't join a station to itself. Nothing can be removed.
