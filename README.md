@@ -77,6 +77,8 @@ surveys, and not ones that keep forking: 40,000 stations in a balanced tree take
 - Every station and tunnel has a slot of its own, and so does every entry that elimination can fill.
   Factoring and solving only ask the block for entries that have slots, each step of factoring changes
   only the rows that it's working on, and the factors take up the same bytes as the table did.
+- Factoring takes the rows 16 at a time. If each of those has 16 slots or more, and none is over twice
+  as long as another, they're chosen to be factored together, which is what makes a wide survey fast.
 - No row is longer than its tunnels need. The bytes reported are 8 for each slot and each offset.
 - `Table.new` is refused just for a repeated station, a tunnel that doesn't join two different
   stations, or too many stations. Otherwise it has just the stations and tunnels that you listed, and

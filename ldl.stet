@@ -135,6 +135,9 @@ inline fn panel_left_edge(shape: Shape, top: Int) -> Int? {
 
   claim if result is some(left) { is_panel(shape, top, left) }
 
+  // Long rows of about the same length are factored together, which makes a wide survey fast.
+  claim if are_long_and_alike(shape, top) { result is not none }
+
   end = top + lanes
   if end > shape.rows() { return none }
   var left = top
@@ -349,6 +352,14 @@ spec fn is_panel(shape: Shape, top: Int, left: Int) -> Bool {
   0 <= left <= top
     and top + lanes <= shape.rows()
     and every row in top..top + lanes { left <= shape.first_column(row) }
+}
+
+// Whether the rows from `top` each have a slot for every lane, and none is over twice another.
+spec fn are_long_and_alike(shape: Shape, top: Int) -> Bool {
+  0 <= top and top + lanes <= shape.rows() and every row in top..top + lanes {
+    shape.length(row) >= lanes
+      and every other in top..top + lanes { shape.length(other) <= 2 * shape.length(row) }
+  }
 }
 
 // Whether every slot outside the rows top..end is as it was.

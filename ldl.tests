@@ -82,3 +82,39 @@ test "one long row among short ones doesn't get a panel" {
   shape = Shape.covering(List.filled_by(64, row => u32(row)), [Link { a: 63, b: 0 }])
   expect panel_left_edge(shape, 48) is none
 }
+
+// A grid that's numbered across its width, so each row after the first line has width + 1 slots.
+fn grid(width: Int, rows: Int) -> Shape {
+  var links = List<Link>()
+  for row in 0..rows {
+    if row % width > 0 { links.push(Link { a: u32(row - 1), b: u32(row) }) }
+    if row >= width { links.push(Link { a: u32(row - width), b: u32(row) }) }
+  }
+
+  Shape.covering(List.filled_by(rows, row => u32(row)), links)
+}
+
+test "a wide grid's rows get panels" {
+  width = each(20, 300, 5000)
+  shape = grid(width, 3 * width)
+  for top in width..=shape.rows() - lanes {
+    expect shape.length(top) == width + 1 and panel_left_edge(shape, top) == top - width
+  }
+}
+
+// A panel rounds differently from single rows, so the factors' last bits show which was used.
+test "the rows of a grid 300 wide are factored together" {
+  var rng = random.new(1), panel = List<Lanes>()
+  shape = grid(300, 320)
+  var values = any_values(shape, edit rng)
+  var together = copy values, singly = copy values
+  factor(shape, edit values, List.filled(shape.rows(), 1.0), 1e14)
+
+  top = shape.rows() - lanes
+  done = shape.starts[top]
+  together[..done].copy_from(values[..done])
+  singly[..done].copy_from(values[..done])
+  factor_panel(shape, edit together, top, top - 300, edit panel)
+  for row in top..shape.rows() { factor_row(shape, edit singly, row) }
+  expect values == together and values != singly
+}
