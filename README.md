@@ -35,6 +35,7 @@ demo/main.stet goes further, and adjusts a small mine's heights from its levelin
 | `get(a, b)` | Reads any entry. |
 | `add_station(name)` | Adds a station. |
 | `add_tunnel(a, b)` | Returns `already_fits`, `widened` or `renumbered`, with the bytes before and after. |
+| `add_tunnels(pairs)` | Adds a whole list or none of it, and returns one such result. If any row has to grow, it always tries a renumbering. |
 | `renumber()` | Renumbers if that shrinks the block, and says whether it did. |
 | `usage()` | Returns the bytes in use in the block and its offset table. Spare capacity isn't counted, nor are the names and what else is kept for each station and tunnel. |
 | `stations()` | Lists the names in the order that you gave them. |
@@ -67,8 +68,10 @@ During a long run of new tunnels, most are widened for without a try at renumber
 rule), so call `renumber()` afterward. A renumbering briefly holds both the old block and the new.
 
 A tunnel among the newest stations is cheap, but one to an old station can cost a pass over the whole
-block. So give `Table.new` all the tunnels that you already know of. The ordering suits long, narrow
-surveys, and not ones that keep forking: 40,000 stations in a balanced tree take 850 MB.
+block. So give `Table.new` all the tunnels that you already know of, and give later runs of them to
+`add_tunnels`. That takes about as long as `Table.new` on the whole survey, and briefly holds both the
+old block and the one that it chooses. The ordering suits long, narrow surveys, and not ones that keep
+forking: 40,000 stations in a balanced tree take 850 MB.
 
 ## What's proved
 - Every call ends, and none panics, except for running out of memory and for two mistakes of yours,

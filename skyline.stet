@@ -333,6 +333,46 @@ fn Table.place(edit self, link: Link) -> Decision {
   :widened
 }
 
+// Adds a whole list of tunnels, or none of them, and moves the values at most once. If any row has
+// to grow, the stations are renumbered where that gives a smaller block than widening. A tunnel may
+// be listed more than once, and from either end.
+pub fn Table.add_tunnels(edit self, tunnels: [(Text, Text)]) -> Growth fails Problem {
+  links = links_of(@names, tunnels).keys()
+  before = @usage()
+  decision = @place_all(links)
+  Growth { decision, before, after: @usage() }
+}
+
+// Adds links to the tunnels, and gives them all slots.
+fn Table.place_all(edit self, links: [Link]) -> Decision {
+  proved require every link in links { link.a < link.b < @names.size }
+
+  for link in links {
+    if @tunnels.add(link) {
+      @losses.add_tunnel()
+      @pace.note_tunnel(@tunnels.size)
+    }
+  }
+
+  fits = links.all(link => {
+    (row, column) = lower(@row_of[link.a], @row_of[link.b])
+    @block.shape.has_slot(row, column)
+  })
+
+  if fits { return :already_fits }
+
+  // Only the better layout gets a block, since the other's might not fit in memory.
+  all_links = @tunnels.keys()
+  widened = Shape.covering(@row_of, all_links)
+  @pace.note_try(@tunnels.size)
+  if renumber_below(edit @block, edit @row_of, all_links, widened.slots()) { return :renumbered }
+
+  extra = widened.slots() - @block.shape.slots()
+  @block = @block.reordered(widened, @row_of, @row_of, all_links)
+  @pace.note_widening(extra)
+  :widened
+}
+
 // Renumbers the stations if that shrinks the block, and returns whether it did.
 pub fn Table.renumber(edit self) -> ignorable Bool {
   claim @holds_same_as(old self) and @stations() == (old self).stations()

@@ -161,6 +161,72 @@ test "digging at both ends of a line doesn't renumber it for every tunnel" {
   expect 1 <= renumberings <= 40
 }
 
+test "a list gets a try, however short its tunnels and however many tries came before" {
+  var table = line_of(400)
+  for _ in 0..each(0, 500) { table.renumber() }
+  table.add_station("spur")
+  expect (copy table).add_tunnel("spur", "395").decision == :widened
+  expect table.add_tunnels([("spur", "395")]).decision == :renumbered
+}
+
+test "a list that fits isn't renumbered for, even where that would shrink the block" {
+  var table = line_of(400)
+  expect dig(edit table, "spur", "395") == :widened and (copy table).renumber()
+  (rows, pace) = (copy table.row_of, copy table.pace)
+  expect table.add_tunnels([]).decision == :already_fits
+  expect table.add_tunnels([("398", "spur")]).decision == :already_fits
+  expect table.row_of == rows and table.pace == pace and table.set("spur", "398", 1.0) succeeds
+}
+
+test "a list counts as one try" {
+  var table = line_of(400)
+  earlier = each(14, 15)
+  for _ in 0..earlier { table.renumber() }
+  expect table.add_tunnels([("0", "2"), ("5", "7")]).decision == :widened
+  expect table.pace.widened_by == 2
+  expect dig(edit table, "spur", "200") == if earlier < 15 { :renumbered } else { :widened }
+}
+
+test "a list's new tunnels earn tries back, and its repeats don't" {
+  var table = line_of(400)
+  for _ in 0..16 { table.renumber() }
+
+  // The 399 tunnels earn one try at 449, and a second at 506. The list uses one.
+  new_ones = each(106, 107)
+  tunnels = List.filled_by(new_ones, at => ("{at}", "{at + 2}"))
+  _ = table.add_tunnels(tunnels + tunnels + [("0", "1")])
+  expect table.pace.is_worth_trying(50, 1_000_000, 400) == (new_ones == 107)
+}
+
+type Id = Int where 0 <= it < 12
+
+test "a list takes the smaller of widening and renumbering, and widens in a tie" (
+  earlier: List<(Id, Id)>,
+  listed: List<(Id, Id)>,
+) {
+  var table = Table.new(List.filled_by(12, id => "{id}"), [])
+  for (a, b) in earlier.first_items(8) {
+    if a != b { _ = table.add_tunnel("{a}", "{b}") }
+  }
+
+  pairs = listed.filter(((a, b)) => a != b)
+  var lengths = List.filled_by(12, row => table.block.shape.length(row))
+  for (a, b) in pairs {
+    (row, column) = lower(table.row_of[a], table.row_of[b])
+    lengths[row] = max(lengths[row], row - column + 1)
+  }
+
+  (rows, slots, widened) = (copy table.row_of, table.block.shape.slots(), lengths.sum())
+  growth = table.add_tunnels(pairs.map(((a, b)) => ("{a}", "{b}")))
+  renumbered = Layout.renumbered(12, table.tunnels.keys()).shape.slots()
+  if slots < widened and renumbered < widened {
+    expect growth.decision == :renumbered and growth.after.block_bytes == 8 * renumbered
+  } else {
+    expect growth.decision == if slots < widened { :widened } else { :already_fits }
+    expect growth.after.block_bytes == 8 * widened and table.row_of == rows
+  }
+}
+
 test "a renumbering on request is accepted only if it shrinks the block" {
   var table = line_of(100)
   table.add_station("spur")

@@ -7,6 +7,8 @@ import skyline { Table }
 // Tunnels are pairs of positions in a list of stations.
 data Mine { title: Text, stations: Int, tunnels: List<(Int, Int)> }
 
+type Way = declared | dug | listed
+
 data NotAStationCount {}
 data WrongAnswer { title: Text, error: F64 }
 
@@ -59,12 +61,27 @@ fn dig(mine: Mine, names: [Text]) -> Table {
   table
 }
 
+// Declares the stations, and then adds the tunnels in two lists.
+fn add_in_lists(mine: Mine, names: [Text]) -> Table {
+  var table = Table.new(names, [])
+  for tunnels in mine.tunnels.chunks(mine.tunnels.size / 2 + 1) {
+    _ = table.add_tunnels(tunnels.map(((a, b)) => (names[a], names[b])))
+  }
+
+  table
+}
+
 fn height_of(station: Int) -> F64 { F64(station % 1000) }
 
-fn run(mine: Mine, is_dug: Bool, edit rng: random.Rng) {
+fn run(mine: Mine, way: Way, edit rng: random.Rng) {
   names = List.filled_by(mine.stations, at => "S{at}")
   var sums = List.filled(mine.stations, 0.0), start = Clock.monotonic()
-  var table = if is_dug { dig(mine, names) } else { declare(mine, names, edit rng) }
+  var table = match way {
+    :declared => declare(mine, names, edit rng)
+    :dug => dig(mine, names)
+    :listed => add_in_lists(mine, names)
+  }
+
   building = lap(edit start)
 
   table.set(names[0], names[0], 1.0)
@@ -86,7 +103,7 @@ fn run(mine: Mine, is_dug: Bool, edit rng: random.Rng) {
   var error = 0.0
   for at, name in names { error = max(error, (heights[name] - height_of(at)).abs()) }
   Console.print(
-    "{mine.title}, {if is_dug { "dug" } else { "declared" }}: {mine.stations} stations, "
+    "{mine.title}, {way.name}: {mine.stations} stations, "
       + "{factors.usage().bytes() / 1_000_000} MB, build {building} ms, fill {filling} ms, "
       + "factor {factoring} ms, solve {solving} ms, error {error.to_fixed(9)}"
   )
@@ -113,6 +130,6 @@ fn main() {
   ]
 
   for mine in mines {
-    for is_dug in [false, true] { run(mine, is_dug, edit rng) }
+    for way in Way.all { run(mine, way, edit rng) }
   }
 }

@@ -9,6 +9,7 @@ type Station = Int where 0 <= it < most
 type Step =
   | add_station(Station)
   | add_tunnel(Station, Station)
+  | add_tunnels(List<(Station, Station)>)
   | set(Station, Station, F64)
   | add(Station, Station, F64)
   | fill(F64)
@@ -26,6 +27,16 @@ fn Model.add_tunnel(edit self, a: Station, b: Station) -> Bool {
   if a == b or not @exists[a] or not @exists[b] { return false }
   @is_joined[a][b] = true
   @is_joined[b][a] = true
+  true
+}
+
+fn Model.add_tunnels(edit self, pairs: [(Station, Station)]) -> Bool {
+  var grown = copy self
+  for (a, b) in pairs {
+    if not grown.add_tunnel(a, b) { return false }
+  }
+
+  self = grown
   true
 }
 
@@ -48,6 +59,13 @@ fn take_step(edit table: Table, edit model: Model, step: Step) {
     :add_tunnel(a, b) => {
       expect model.add_tunnel(a, b) == is_accepted(() => {
         growth = table.add_tunnel("{a}", "{b}")
+        expect growth.before == before and growth.after == table.usage()
+        if growth.decision is :already_fits { expect growth.after == before }
+      })
+    }
+    :add_tunnels(pairs) => {
+      expect model.add_tunnels(pairs) == is_accepted(() => {
+        growth = table.add_tunnels(pairs.map(((a, b)) => ("{a}", "{b}")))
         expect growth.before == before and growth.after == table.usage()
         if growth.decision is :already_fits { expect growth.after == before }
       })
