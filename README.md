@@ -86,15 +86,19 @@ forking: 40,000 stations in a balanced tree take 850 MB.
 - `Table.new` is refused just for a repeated station, a tunnel that doesn't join two different
   stations, or too many stations. Otherwise it has just the stations and tunnels that you listed, and
   all zeros. Its block is no larger than the given order needs, and smaller if it was renumbered.
-- `add_station`, `add_tunnel` and `renumber` keep every station and tunnel, and every value bit for
-  bit, under the same names. They add only what you asked for, and its entry is zero.
+- `add_station`, `add_tunnel`, `add_tunnels` and `renumber` keep every station and tunnel, and every
+  value bit for bit, under the same names. They add just what you asked for, and its entry is zero.
 - `set` and `add` change just the entry that you name, and `get` returns it. They never renumber or
   change the bytes in use. Nor does `add_station` renumber, and it adds one slot.
 - `renumber` is accepted only if it shrinks the block, and `add_tunnel` renumbers only if that's
   smaller than widening. After `Table.new` or `renumber`, the block is no larger than the ordering
   would make it. The ordering gives each station a row of its own.
-- Whether `get`, `set`, `add`, `add_station` or `add_tunnel` is accepted doesn't depend on the
-  numbering, and one that's refused changes nothing.
+- `add_tunnels` is refused just if a pair is bad, with the `Problem` that `add_tunnel` gives for the
+  first such pair. It says `already_fits` just if no row has to grow, and then moves nothing. Otherwise
+  the block is no larger than widening or the ordering would make it, and it renumbers only if that's
+  smaller than widening. It reserves at most one new block.
+- Whether `get`, `set`, `add`, `add_station`, `add_tunnel` or `add_tunnels` is accepted doesn't depend
+  on the numbering, and one that's refused changes nothing.
 - `solve` and `solve_in_order` put each station's right side in that station's row, and return that
   row's answer under its name. Every answer is finite, and a refused right side is left as it was.
   When `factor` or `solve_in_order` fails, it names the station of the row where the trouble showed.
@@ -113,6 +117,7 @@ They rely on the standard library's claims, and on a few that it only assumes, a
 - That the row where trouble shows is one that's at fault. That's less sure if the rest of the
   survey is itself close to `max_condition`.
 - That the ordering makes rows short, and that `add_tunnel` tries a renumbering when NOTES.md says.
+- That `add_tunnels` counts as one try.
 - Which `Problem` the other refusals give, and their wording.
 
 ## Speed

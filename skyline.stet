@@ -148,7 +148,8 @@ fn names_of(stations: [Text]) -> Set<Text> fails Problem {
 }
 
 fn links_of(names: Set<Text>, tunnels: [(Text, Text)]) -> Set<Link> fails Problem {
-  claim succeeds == every (a, b) in tunnels { a != b and names.has(a) and names.has(b) }
+  claim succeeds == are_sound_tunnels(names, tunnels)
+  claim if fails problem { is_first_refusal(names, tunnels, problem) }
   claim if succeeds {
     every link in result.keys() {
       link.a < link.b < names.size
@@ -253,6 +254,7 @@ pub fn Table.add_station(edit self, name: Str) fails Problem {
 // ends are far apart, the stations are renumbered where that gives a smaller block than widening.
 pub fn Table.add_tunnel(edit self, a: Str, b: Str) -> Growth fails Problem {
   claim succeeds == (a != b and (old @names).has(a) and (old @names).has(b))
+  claim if fails problem { is_refusal(old @names, a, b, problem) }
   claim if succeeds {
     @stations() == (old self).stations() and @gains_only(old self, a, b)
   } else {
@@ -337,7 +339,54 @@ fn Table.place(edit self, link: Link) -> Decision {
 // to grow, the stations are renumbered where that gives a smaller block than widening. A tunnel may
 // be listed more than once, and from either end.
 pub fn Table.add_tunnels(edit self, tunnels: [(Text, Text)]) -> Growth fails Problem {
+  claim succeeds == are_sound_tunnels(old @names, tunnels)
+  claim if fails problem { is_first_refusal(old @names, tunnels, problem) }
+  claim if succeeds {
+    @stations() == (old self).stations() and @gains_only_listed(old self, tunnels)
+  } else {
+    identical(self, old self)
+  }
+
+  claim if succeeds {
+    result.before == (old self).usage() and result.after == @usage()
+  }
+
+  claim if succeeds {
+    (result.decision is :already_fits)
+      == every (a, b) in tunnels { (old self).shortfall(a, b) == 0 }
+  }
+
+  claim if succeeds {
+    if result.decision is :already_fits {
+      identical(@block, old @block)
+    } else {
+      @is_no_larger_than_if_renumbered()
+    }
+  }
+
+  // The block is no larger than any that widening could give, and it's smaller than all of those if
+  // the stations were renumbered.
+  claim if succeeds { result.decision is :renumbered or @row_of == old @row_of }
+  claim if succeeds {
+    every wider: Shape {
+      if (old self).could_widen_to(wider, tunnels) {
+        @usage().block_bytes < 8 * wider.slots()
+          or (@usage().block_bytes == 8 * wider.slots() and result.decision is not :renumbered)
+      }
+    }
+  }
+
+  // It reserves no block but the one that it keeps.
+  claim if succeeds { Block.new.calls.size <= 1 }
+
   links = links_of(@names, tunnels).keys()
+  prove every wider: Shape {
+    if @could_widen_to(wider, tunnels) {
+      (every link in @tunnels.keys() { wider.covers(@row_of, link) })
+        and every link in links { wider.covers(@row_of, link) }
+    }
+  }
+
   before = @usage()
   decision = @place_all(links)
   Growth { decision, before, after: @usage() }
@@ -347,11 +396,67 @@ pub fn Table.add_tunnels(edit self, tunnels: [(Text, Text)]) -> Growth fails Pro
 fn Table.place_all(edit self, links: [Link]) -> Decision {
   proved require every link in links { link.a < link.b < @names.size }
 
-  for link in links {
+  claim identical(@names, old @names)
+  claim every a in 0..@names.size {
+    every b in 0..@names.size {
+      identical(@block.between(@row_of, a, b), (old @block).between(old @row_of, a, b))
+        and is_linked(@tunnels.keys(), a, b)
+          == (is_linked((old @tunnels).keys(), a, b) or is_linked(links, a, b))
+    }
+  }
+
+  claim (result is :already_fits)
+    == every link in links { (old @block).shape.covers(old @row_of, link) }
+  claim if result is :already_fits {
+    identical(@block, old @block)
+  } else {
+    @is_no_larger_than_if_renumbered()
+  }
+
+  claim result is :renumbered or @row_of == old @row_of
+  claim every wider: Shape {
+    if wider.rows() == @names.size
+        and (every link in (old @tunnels).keys() { wider.covers(old @row_of, link) })
+        and (every link in links { wider.covers(old @row_of, link) }) {
+      @block.shape.slots() < wider.slots()
+        or (@block.shape.slots() == wider.slots() and result is not :renumbered)
+    }
+  }
+
+  for at, link in links {
+    invariant identical(@names, old @names) and identical(@block, old @block)
+    invariant @row_of == old @row_of and @pace.widened_by == (old @pace).widened_by
+    invariant @losses.by_station.size == @names.size and @losses.by_tunnel.size == @tunnels.size
+    invariant every each in @tunnels.keys() { (old @tunnels).has(each) or links.has(each) }
+    invariant every each in (old @tunnels).keys() { @tunnels.has(each) }
+    invariant every each in links[..at] { @tunnels.has(each) }
+
     if @tunnels.add(link) {
       @losses.add_tunnel()
       @pace.note_tunnel(@tunnels.size)
     }
+  }
+
+  prove every each in @tunnels.keys() { each.a < each.b < @names.size }
+  prove every a in 0..@names.size {
+    every b in 0..@names.size {
+      is_linked(@tunnels.keys(), a, b)
+        == (is_linked((old @tunnels).keys(), a, b) or is_linked(links, a, b))
+    }
+  }
+
+  prove @block.is_zero_outside(@row_of, @tunnels.keys())
+  prove @block.shape.is_tight(@row_of, @tunnels.keys())
+  prove every wider: Shape {
+    if wider.rows() == @names.size
+        and (every link in (old @tunnels).keys() { wider.covers(@row_of, link) })
+        and (every link in links { wider.covers(@row_of, link) }) {
+      (every link in @tunnels.keys() { wider.covers(@row_of, link) })
+        and @block.shape.slots() <= wider.slots()
+    }
+  } by {
+    prove every link in @tunnels.keys() { wider.covers(@row_of, link) }
+    tight_is_smallest(@block.shape, wider, @row_of, @tunnels.keys())
   }
 
   fits = links.all(link => {
@@ -361,16 +466,49 @@ fn Table.place_all(edit self, links: [Link]) -> Decision {
 
   if fits { return :already_fits }
 
-  // Only the better layout gets a block, since the other's might not fit in memory.
-  all_links = @tunnels.keys()
-  widened = Shape.covering(@row_of, all_links)
+  slots = @block.shape.slots()
   @pace.note_try(@tunnels.size)
-  if renumber_below(edit @block, edit @row_of, all_links, widened.slots()) { return :renumbered }
-
-  extra = widened.slots() - @block.shape.slots()
-  @block = @block.reordered(widened, @row_of, @row_of, all_links)
-  @pace.note_widening(extra)
+  if renumber_or_widen(edit @block, edit @row_of, @tunnels.keys()) { return :renumbered }
+  proof tight_is_smallest((old @block).shape, @block.shape, @row_of, @tunnels.keys())
+  @pace.note_widening(@block.shape.slots() - slots)
   :widened
+}
+
+// Gives each link a slot, and returns whether it renumbered the stations to do so.
+fn renumber_or_widen(edit block: Block, edit row_of: List<u32>, links: [Link]) -> Bool {
+  require block.shape.rows() == row_of.size
+  proved require is_numbering(row_of),
+    are_among(links, row_of.size),
+    block.is_zero_outside(row_of, links)
+
+  claim row_of.size == old row_of.size and is_layout(row_of, block.shape, links)
+  claim every a in 0..row_of.size {
+    every b in 0..row_of.size {
+      identical(block.between(row_of, a, b), (old block).between(old row_of, a, b))
+    }
+  }
+
+  claim result or row_of == old row_of
+  claim block.shape.slots() <= Layout.renumbered(row_of.size, links).shape.slots()
+  claim every wider: Shape {
+    if wider.rows() == row_of.size and every link in links { wider.covers(old row_of, link) } {
+      block.shape.slots() < wider.slots() or (block.shape.slots() == wider.slots() and not result)
+    }
+  }
+
+  // Only the better layout gets a block, since the other's might not fit in memory.
+  widened = Shape.covering(row_of, links)
+  prove every wider: Shape {
+    if wider.rows() == row_of.size and every link in links { wider.covers(row_of, link) } {
+      widened.slots() <= wider.slots()
+    }
+  } by {
+    tight_is_smallest(widened, wider, row_of, links)
+  }
+
+  if renumber_below(edit block, edit row_of, links, widened.slots()) { return true }
+  block = block.reordered(widened, row_of, row_of, links)
+  false
 }
 
 // Renumbers the stations if that shrinks the block, and returns whether it did.
@@ -676,6 +814,16 @@ pub spec fn Table.gains_only(self, earlier: Table, a: Str, b: Str) -> Bool {
   }
 }
 
+// The same for each pair in a list.
+pub spec fn Table.gains_only_listed(self, earlier: Table, tunnels: [(Text, Text)]) -> Bool {
+  every a: Text {
+    every b: Text {
+      identical(@entry(a, b), earlier.entry(a, b))
+        and @is_writable(a, b) == (earlier.is_writable(a, b) or is_listed(tunnels, a, b))
+    }
+  }
+}
+
 // Whether this is an earlier table with one entry set to `value`.
 pub spec fn Table.differs_only_at(self, earlier: Table, a: Str, b: Str, value: F64) -> Bool {
   identical(@names, earlier.names) and identical(@tunnels, earlier.tunnels) and every c: Text {
@@ -690,6 +838,37 @@ pub spec fn Table.shortfall(self, a: Str, b: Str) -> Int {
   i = @row_of.get(@names.position(a) else -1) else return 0
   j = @row_of.get(@names.position(b) else -1) else return 0
   max(Int(max(i, j)) - min(i, j) + 1 - @block.shape.length(max(i, j)), 0)
+}
+
+// Whether a shape has this table's slots, and one for each listed tunnel, with no renumbering.
+spec fn Table.could_widen_to(self, wider: Shape, tunnels: [(Text, Text)]) -> Bool {
+  wider.rows() == @names.size
+    and (every row in 0..@names.size { wider.length(row) >= @block.shape.length(row) })
+    and every a in 0..@names.size {
+      every b in 0..@names.size {
+        wider.has_slot(max(@row_of[a], @row_of[b]), min(@row_of[a], @row_of[b]))
+          or not is_listed(tunnels, @names.key_at(a), @names.key_at(b))
+      }
+    }
+}
+
+spec fn are_sound_tunnels(names: Set<Text>, tunnels: [(Text, Text)]) -> Bool {
+  every (a, b) in tunnels { a != b and names.has(a) and names.has(b) }
+}
+
+// Whether this is the problem with the first pair in a list that isn't a sound tunnel.
+spec fn is_first_refusal(names: Set<Text>, tunnels: [(Text, Text)], problem: Problem) -> Bool {
+  any at, (a, b) in tunnels {
+    are_sound_tunnels(names, tunnels[..at]) and is_refusal(names, a, b, problem)
+  }
+}
+
+spec fn is_refusal(names: Set<Text>, a: Str, b: Str, problem: Problem) -> Bool {
+  match problem {
+    :unknown_station(name) => not names.has(name) and name == if names.has(a) { b } else { a }
+    :tunnel_to_itself(name) => names.has(name) and name == a and name == b
+    else => false
+  }
 }
 
 // Whether no station is repeated, and each tunnel joins two different ones.
@@ -718,7 +897,7 @@ spec fn suits_given_order(shape: Shape, stations: [Text], tunnels: [(Text, Text)
 
 // Whether reverse Cuthill-McKee would give no smaller a block.
 pub spec fn Table.is_no_larger_than_if_renumbered(self) -> Bool {
-  @block.shape.slots() <= Layout.renumbered(@names.size, @tunnels.keys()).shape.slots()
+  @block.shape.slots() <= Layout.renumbered(@row_of.size, @tunnels.keys()).shape.slots()
 }
 
 pub spec fn Table.is_in_given_order(self) -> Bool {
