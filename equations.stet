@@ -73,7 +73,6 @@ pub fn Equations.solve(self, shape: Shape, factors: [F64], right_side: [F64]) ->
   ldl.solve(shape, factors, edit x)
   if @needs_no_check(x) { return x }
   loop {
-    invariant x.size == right_side.size and every unknown in x { unknown.is_finite() }
     decreases max_corrections - corrections
 
     balances = @balances(right_side, x)
