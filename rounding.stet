@@ -59,11 +59,10 @@ pub fn Losses.roundings(self, diagonals: [F64], links: [Link]) -> List<F64> {
   var terms = List.filled(diagonals.size, 1.0)
   var lost = List.filled_by(diagonals.size, id => @by_station[id].abs() / diagonals[id])
   for at, link in links {
+    for id in [link.a, link.b] { terms[id] += 1.0 }
+    if @by_tunnel[at] == 0.0 { continue }
     share = @by_tunnel[at].abs() / diagonals[link.a].sqrt() / diagonals[link.b].sqrt()
-    for id in [link.a, link.b] {
-      terms[id] += 1.0
-      lost[id] += share
-    }
+    for id in [link.a, link.b] { lost[id] += share }
   }
 
   List.filled_by(diagonals.size, id => {
@@ -72,8 +71,8 @@ pub fn Losses.roundings(self, diagonals: [F64], links: [Link]) -> List<F64> {
 }
 
 // How many times larger a share of this number one rounding is than usual. The very smallest
-// numbers are evenly spaced, and so have fewer digits.
-fn coarseness(number: F64) -> F64 { max(F64.smallest_normal() / number, 1.0) }
+// numbers are evenly spaced, and so have fewer digits. A quotient as small as those would be slow.
+fn coarseness(number: F64) -> F64 { F64.smallest_normal() / min(number, F64.smallest_normal()) }
 
 pub spec fn Losses.has(self, entry: Entry) -> Bool {
   match entry {
