@@ -39,7 +39,7 @@ demo/main.stet goes further, and adjusts a small mine's heights from its levelin
 | `renumber()` | Renumbers if that shrinks the block, and says whether it did. |
 | `usage()` | Returns the bytes in use in the block and its offset table. Spare capacity isn't counted, nor are the names and what else is kept for each station and tunnel. |
 | `stations()` | Lists the names in the order that you gave them. |
-| `factor()` | Overwrites the block with its L D L' factors. To keep the table, write `(copy table).factor()`. |
+| `factor()` | Overwrites the block with its L D L' factors, and keeps 8 bytes for each station and 16 for each tunnel to check answers with. To keep the table, write `(copy table).factor()`. |
 | `Factors.solve(right_side)` | Solves from a Map by name, as often as you like. A station that's left out has a zero. |
 | `Factors.solve_in_order(edit values)` | The same without name lookups, for one value a station in the order of `stations()`. |
 
@@ -48,8 +48,8 @@ is tied to a fixed station. Otherwise `factor` fails, and names a station where 
 refuses a table so nearly singular that an answer could be mostly rounding error, unless you raise
 its `max_condition`. Every failure is a `Problem`.
 
-Entries and right sides can be of any sizes. Where that could have spoiled an answer, solving puts it
-back into your equations, and corrects it until each holds to within rounding. That's a few roundings
+Entries and right sides can be of any size. Where their sizes could have spoiled an answer, solving puts
+it back into your equations, and corrects it until each holds to within rounding. That's a few roundings
 of the equation's own terms, or, for an error that underflow can't have caused, about 1e-12 of those
 terms or of the largest unknown. The limits are these, and each refusal names a station:
 
@@ -103,7 +103,7 @@ forking: 40,000 stations in a balanced tree take 850 MB.
   row's answer under its name. Every answer is finite, and a refused right side is left as it was.
   When `factor` or `solve_in_order` fails, it names the station of the row where the trouble showed.
 - The factors keep a copy of every station's and tunnel's entry. Each answer is checked against those
-  before it's returned, unless a bound on what underflow could have cost it says that there's no need.
+  before it's returned, unless a bound on its errors says that there's no need.
 
 The proofs stop at the arithmetic: they follow where each number goes, and not whether it's right.
 They rely on the standard library's claims, and on a few that it only assumes, as of its sort.
