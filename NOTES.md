@@ -14,6 +14,10 @@ None.
    entries. If they don't determine one, I'm told so.
 6. The bytes reported are those that the rows and their offset table take up.
 7. A change that's refused leaves the table as it was. A list of tunnels goes in whole or not at all.
+8. Every precision is finite and right to within rounding, or I'm refused, whatever the sizes of the
+   entries. A station's variance is above zero, and a variance of a difference is never below it.
+9. Every entry that working out the precisions needs already has a slot, so it never grows the block.
+10. Which precisions I can read, and how they're listed, never depends on the numbering.
 
 ## Other rules
 - Only positive definite equations are solved. Others can need rows to be exchanged, which would fill
@@ -36,9 +40,14 @@ None.
   spread to.
 - What `add` has rounded away from an entry counts toward `max_condition` until that entry is `set`.
   So of two tables that hold the same values, one can be refused for how it came by them.
-- A `factor` that fails has still used the table up.
-- Answers can differ in their last digits from one numbering to another, and so can the verdict on a
-  table that's right at `max_condition`.
+- A `factor` that fails has still used the table up, and a `precisions` that fails, the factors.
+- If every station's variance is in range and a tunnel's variance of the difference overflows, the
+  refusal names that tunnel's station with the larger variance, or in a tie the one that I gave earlier.
+- Reading a precision for two unknown names is refused for the first.
+- Working out the precisions of a large survey takes at most about ten times as long as factoring, plus
+  about as long as making the table. If I don't ask for them, they cost no time or memory.
+- Answers and precisions can differ by rounding from one numbering to another, and so can the verdict on
+  a table that's right at `max_condition` or close to overflowing.
 - It's a caller's mistake, and panics, to give `solve_in_order` the wrong number of values, or
   `factor` a `max_condition` below 1.
 - A table has at most 2^32 - 1 stations, and as many tunnels, beyond which it has run out of memory.
