@@ -1,0 +1,38 @@
+import random
+import ./samples { Rows, any_shape, any_values, full_triangle, plain_inverse }
+import ./shape { Link }
+
+test "every slot gets the full inverse's entry" (rows: Rows, reach: Rows, seed: u64) {
+  var rng = random.new(seed)
+  shape = any_shape(rows, reach, edit rng)
+  var values = any_values(shape, edit rng)
+  triangle = full_triangle(shape, values)
+  expected = plain_inverse(List.filled_by(rows, a => {
+    List.filled_by(rows, b => triangle[max(a, b)][min(a, b)])
+  }))
+
+  ldl.factor(shape, edit values, List.filled(rows, 1.0), 1e14)
+  invert(shape, edit values)
+  for row in 0..rows {
+    for column in shape.first_column(row)..=row {
+      expect values[shape.slot(row, column)].is_near(expected[row][column], 1e-14)
+    }
+  }
+}
+
+// Each row spans all the earlier ones, so an infinity times a zero would spread to any of them.
+test "an overflow is found in any lane of any band" {
+  shape = Shape.covering(
+    List.filled_by(35, row => u32(row)),
+    List.filled_by(35, row => Link { a: u32(row), b: 0 }),
+  )
+
+  tiny = each(0..35)
+  var factors = List.filled(shape.slots(), 0.0), found: Int? = none
+  for row in 0..35 {
+    factors[shape.slot(row, row)] = if row == tiny { 1e-310 } else { 1.0 }
+  }
+
+  invert(shape, edit factors) catch breakdown { found = breakdown.row }
+  expect found == tiny
+}
