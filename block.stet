@@ -1,6 +1,7 @@
 // A symmetric table whose rows are kept in one block of memory. It knows rows, and not stations.
 
 import ./equations { Coupling, Equations, Unmet }
+import ./inverse
 import ./ldl
 import ./shape { Link, Shape, are_among, is_numbering, lower, max_rows }
 
@@ -173,6 +174,14 @@ pub fn Factored.solve(self, right_side: [F64]) -> List<F64> fails ldl.Breakdown 
   claim if succeeds { @equations.accepts(right_side, result) }
 
   @equations.solve(@shape, @factors, right_side)
+}
+
+// Overwrites the factors with the inverse's entries. Only those that have slots are worked out.
+pub fn Factored.invert(take self) -> Block fails ldl.Breakdown {
+  Factored { shape, factors, .. } = take self
+  var values = factors
+  inverse.invert(shape, edit values)
+  Block { shape, values }
 }
 
 // Whether every entry is as it was in an earlier block, and still has a slot if it had one there.

@@ -5,6 +5,8 @@
 
 pub module
 
+part precisions
+
 must not panic
 must terminate
 
