@@ -142,7 +142,11 @@ pub fn Block.equations(self, row_of: [u32], links: [Link]) -> Equations {
 }
 
 // A block that has been overwritten by its factors.
-pub type Factored { pub readonly shape: Shape, factors: List<F64>, equations: Equations }
+pub type Factored {
+  pub readonly shape: Shape,
+  factors: List<F64>,
+  pub readonly equations: Equations,
+}
   claim @factors.size == @shape.slots() and @equations.diagonals.size == @shape.rows()
 
 pub fn Block.factor(
