@@ -36,3 +36,14 @@ test "an overflow is found in any lane of any band" {
   invert(shape, edit factors) catch breakdown { found = breakdown.row }
   expect found == tiny
 }
+
+// Rows 1 and 2 move almost freely but together, and row 0 depends only on how they differ. So what
+// it inherits is the small difference of huge numbers.
+test "rounding can't take a variance below its pivot's share" {
+  var rng = random.new(each(0..50))
+  shape = Shape.covering([0, 1, 2], [Link { a: 1, b: 0 }, Link { a: 2, b: 0 }])
+  (ratio, weight) = (rng.float(), rng.float())
+  var values = [1.0, weight, 1.0, -weight * ratio, -ratio, 1e-40]
+  invert(shape, edit values)
+  expect values[0] >= 1.0
+}
