@@ -1,8 +1,9 @@
-// Times large surveys, and fails if one doesn't give back the heights that it was made from.
-// Its optional argument is the number of stations in the largest, from 1,000 up.
+// Times large surveys, and fails if one doesn't give back the heights that it was made from, or if
+// its precisions are wrong or slow. Its optional argument is the number of stations in most of
+// them, from 1,000 up.
 
 import random
-import skyline { Table }
+import skyline { Precisions, Table }
 
 // Tunnels are pairs of positions in a list of stations.
 data Mine { title: Text, stations: Int, tunnels: List<(Int, Int)> }
@@ -11,6 +12,8 @@ type Way = declared | dug | listed
 
 data NotAStationCount {}
 data WrongAnswer { title: Text, error: F64 }
+data WrongPrecisions { title: Text }
+data SlowPrecisions { title: Text }
 
 fn room_and_pillar(width: Int, length: Int) -> Mine {
   var tunnels = List<(Int, Int)>()
@@ -32,6 +35,11 @@ fn drifts(stations: Int, edit rng: random.Rng) -> Mine {
   }
 
   Mine { title: "drifts", stations, tunnels }
+}
+
+// One very long row among short ones.
+fn hub(spokes: Int) -> Mine {
+  Mine { title: "hub", stations: spokes + 1, tunnels: List.filled_by(spokes, at => (0, at + 1)) }
 }
 
 fn lap(edit start: MonotonicTime) -> Int {
@@ -73,6 +81,17 @@ fn add_in_lists(mine: Mine, names: [Text]) -> Table {
 
 fn height_of(station: Int) -> F64 { F64(station % 1000) }
 
+// The fixed station's variance is 1. Each leg has a weight of 1, so the legs' variances of the
+// difference add up to one less than the number of stations, whatever the survey's shape (Foster).
+fn are_right(precisions: Precisions, mine: Mine, names: [Text]) -> Bool {
+  var total = 0.0
+  for (a, b) in mine.tunnels {
+    total += precisions.variance_of_difference(names[a], names[b])
+  }
+
+  precisions.variance(names[0]).is_near(1.0, 1e-6) and total.is_near(F64(mine.stations - 1), 0.1)
+}
+
 fn run(mine: Mine, way: Way, edit rng: random.Rng) {
   names = List.filled_by(mine.stations, at => "S{at}")
   var sums = List.filled(mine.stations, 0.0), start = Clock.monotonic()
@@ -99,16 +118,26 @@ fn run(mine: Mine, way: Way, edit rng: random.Rng) {
   factoring = lap(edit start)
   heights = factors.solve(right_side)
   solving = lap(edit start)
+  usage = factors.usage()
+  precisions = factors.precisions()
+  inverting = lap(edit start)
 
   var error = 0.0
   for at, name in names { error = max(error, (heights[name] - height_of(at)).abs()) }
   Console.print(
     "{mine.title}, {way.name}: {mine.stations} stations, "
-      + "{factors.usage().bytes() / 1_000_000} MB, build {building} ms, fill {filling} ms, "
-      + "factor {factoring} ms, solve {solving} ms, error {error.to_fixed(9)}"
+      + "{usage.bytes() / 1_000_000} MB, build {building} ms, fill {filling} ms, "
+      + "factor {factoring} ms, solve {solving} ms, precisions {inverting} ms, "
+      + "error {error.to_fixed(9)}"
   )
 
   if not error < 0.001 { fail WrongAnswer { title: mine.title, error } }
+  if precisions.usage() != usage or not are_right(precisions, mine, names) {
+    fail WrongPrecisions { title: mine.title }
+  }
+
+  // The half second is for a busy machine.
+  if inverting > 10 * factoring + building + 500 { fail SlowPrecisions { title: mine.title } }
 }
 
 fn stations_from_arguments() -> Int? {
@@ -132,4 +161,6 @@ fn main() {
   for mine in mines {
     for way in Way.all { run(mine, way, edit rng) }
   }
+
+  for mine in [hub(200_000), room_and_pillar(20, 50_000)] { run(mine, :declared, edit rng) }
 }

@@ -211,3 +211,14 @@ test "two variances can be too large to add, and still have a difference" {
   expect_variances(precisions, [8.0 / 7.0 * 1e308, 8.0 / 7.0 * 1e308])
   expect_pair(precisions, "A", "B", 6.0 / 7.0 * 1e308, 4.0 / 7.0 * 1e308)
 }
+
+test "a hub with very many spokes has its figures" {
+  set_time_limit(120s)
+  spokes = List.filled_by(200_000, at => "{at}")
+  var entries: List<Entry> = [("Hub", "Hub", 200_001.0)]
+  for name in spokes { entries.extend([(name, name, 1.0), ("Hub", name, -1.0)]) }
+
+  precisions = table_of(["Hub"] + spokes, entries).factor().precisions()
+  expect_variances(precisions, [1.0] + List.filled(spokes.size, 2.0))
+  expect_tunnels(precisions, spokes.map(name => ("Hub", name, 1.0, 1.0)))
+}
