@@ -30,9 +30,18 @@ fn observe(edit table: Table, edit right_side: Map<Text, F64>, leg: Leg) {
   right_side.get_or_insert(leg.to, 0.0) += weight * leg.rise
 }
 
+// A standard deviation is a multiple of that of a 100 m leg, whose weight is 1.
 fn print_heights(take table: Table, right_side: Map<Text, F64>) {
-  for name, height in table.factor().solve(right_side) {
-    Console.print("  {name.pad_end(9)}{height.to_fixed(3)} m")
+  factors = table.factor()
+  heights = factors.solve(right_side)
+
+  // This uses the factors up, so it comes after solving.
+  precisions = factors.precisions()
+  for name, height in heights {
+    deviation = precisions.variance(name).sqrt()
+    Console.print(
+      "  {name.pad_end(9)}{height.to_fixed(3)} m, standard deviation {deviation.to_fixed(3)}"
+    )
   }
 }
 
