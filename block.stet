@@ -182,10 +182,21 @@ pub fn Factored.solve(self, right_side: [F64]) -> List<F64> fails ldl.Breakdown 
 
 // Overwrites the factors with the inverse's entries. Only those that have slots are worked out.
 pub fn Factored.invert(take self) -> Block fails ldl.Breakdown {
+  claim if succeeds {
+    identical(result.shape, old @shape) and result.has_variances()
+  }
+
+  claim if fails ldl.Breakdown { row } { 0 <= row < (old @shape).rows() }
+
   Factored { shape, factors, .. } = take self
   var values = factors
   inverse.invert(shape, edit values)
   Block { shape, values }
+}
+
+// Whether each entry on the diagonal is finite and above zero.
+pub spec fn Block.has_variances(self) -> Bool {
+  every row in 0..@shape.rows() { @get(row, row).is_finite() and @get(row, row) > 0.0 }
 }
 
 // Whether every entry is as it was in an earlier block, and still has a slot if it had one there.

@@ -29,17 +29,26 @@ data Member { row: Int, multipliers: Lanes = [0.0; lanes], sums: Lanes = [0.0; l
 pub simd fn invert(shape: Shape, edit values: [F64]) fails Breakdown {
   require values.size == shape.slots()
 
+  claim if succeeds { has_variances_from(shape, values, 0) }
+  claim if fails Breakdown { row } { 0 <= row < shape.rows() }
+
   simd512.enable()
 
   // The rows that are done and reach the band, last row first. Keeping a list of them means that a
   // few long rows cost nothing for the short ones in between.
   var members = List<Member>(), end = shape.rows()
   while end > 0 {
+    invariant 0 <= end <= shape.rows() and has_variances_from(shape, values, end)
+    invariant are_members_from(shape, members, end)
+    decreases end
+
     left = max(end - lanes, 0)
-    members.retain(member => shape.has_slot(member.row, end - 1))
-    for edit member in members { member = member_for(shape, values, member.row, left) }
+    begin_band(shape, values, left, end, edit members)
     add_rows_below(shape, values, edit members)
     for column in reverse left..end {
+      invariant has_variances_from(shape, values, column)
+      invariant are_members_from(shape, members, column)
+
       finish_column(shape, edit values, left, column, edit members)
     }
 
@@ -47,7 +56,22 @@ pub simd fn invert(shape: Shape, edit values: [F64]) fails Breakdown {
   }
 }
 
+// Keeps the members that reach the columns left..end, and gives them their multipliers there.
+inline fn begin_band(shape: Shape, values: [F64], left: Int, end: Int, edit members: List<Member>) {
+  proved require values.size == shape.slots(), 0 <= left < end <= shape.rows()
+  proved require are_members_from(shape, members, end)
+
+  claim are_members_from(shape, members, end) and share_slots(shape, members)
+
+  members.retain(member => shape.has_slot(member.row, end - 1))
+  for edit member in members { member = member_for(shape, values, member.row, left) }
+}
+
 inline fn member_for(shape: Shape, factors: [F64], row: Int, left: Int) -> Member {
+  proved require factors.size == shape.slots(), 0 <= left <= row < shape.rows()
+
+  claim result.row == row
+
   var member = Member { row }
   for column in max(left, shape.first_column(row))..min(left + lanes, row) {
     member.multipliers[column - left] = -factors[shape.slot(row, column)]
@@ -58,7 +82,13 @@ inline fn member_for(shape: Shape, factors: [F64], row: Int, left: Int) -> Membe
 
 // Adds what the entries among the rows below a band give to each of its columns.
 inline fn add_rows_below(shape: Shape, values: [F64], edit members: [Member]) {
+  proved require values.size == shape.slots(), share_slots(shape, members)
+
+  claim have_same_rows(members, old members)
+
   for at in 0..members.size {
+    invariant have_same_rows(members, old members)
+
     row = members[at].row
     add_products(edit members[at], values[shape.slot(row, row)], edit members[at + 1..], other => {
       values[shape.slot(row, other.row)]
@@ -74,9 +104,19 @@ inline fn finish_column(
   column: Int,
   edit members: List<Member>,
 ) fails Breakdown {
+  proved require values.size == shape.slots(), 0 <= left <= column < min(left + lanes, shape.rows())
+  proved require has_variances_from(shape, values, column + 1)
+  proved require are_members_from(shape, members, column + 1)
+
+  claim if succeeds { has_variances_from(shape, values, column) }
+  claim if succeeds { are_members_from(shape, members, column) }
+  claim if fails Breakdown { row } { row == column }
+
   lane = column - left
   var inherited = 0.0
   for member in members {
+    invariant has_variances_from(shape, values, column + 1)
+
     if not shape.has_slot(member.row, column) { continue }
     values[shape.slot(member.row, column)] = member.sums[lane]
     inherited += member.multipliers[lane] * member.sums[lane]
@@ -108,6 +148,8 @@ inline fn add_products(
   edit others: [Member],
   entry_with: fn(Member) -> F64,
 ) {
+  claim member.row == old member.row and have_same_rows(others, old others)
+
   var multipliers = member.multipliers, sums = member.sums
   add_multiple(edit sums, multipliers, variance)
   for edit other in others {
@@ -121,4 +163,34 @@ inline fn add_products(
 
 inline fn add_multiple(edit sums: Lanes, multipliers: Lanes, times: F64) {
   for lane in 0..lanes { sums[lane] = multipliers[lane].mul_add(times, sums[lane]) }
+}
+
+// Whether each row from `first` on has a finite number above zero on its diagonal.
+pub spec fn has_variances_from(shape: Shape, values: [F64], first: Int) -> Bool {
+  values.size == shape.slots() and every row in max(first, 0)..shape.rows() {
+    values[shape.slot(row, row)].is_finite() and values[shape.slot(row, row)] > 0.0
+  }
+}
+
+// Whether the members are rows from `first` on, last row first, and leave out none that reaches an
+// earlier column. So no product is left out unless its entry of L has no slot, and is zero.
+spec fn are_members_from(shape: Shape, members: [Member], first: Int) -> Bool {
+  (every member in members { first <= member.row < shape.rows() })
+    and (every b in 0..members.size {
+      every a in 0..b { members[a].row > members[b].row }
+    })
+    and every row in first..shape.rows() {
+      not shape.has_slot(row, first - 1) or any member in members { member.row == row }
+    }
+}
+
+// Whether each member has a slot for itself, and for every member after it.
+spec fn share_slots(shape: Shape, members: [Member]) -> Bool {
+  every b in 0..members.size {
+    every a in 0..=b { shape.has_slot(members[a].row, members[b].row) }
+  }
+}
+
+spec fn have_same_rows(members: [Member], earlier: [Member]) -> Bool {
+  members.size == earlier.size and every at, member in members { member.row == earlier[at].row }
 }

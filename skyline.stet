@@ -576,6 +576,10 @@ pub fn Table.factor(take self, max_condition: F64 = 1e14) -> Factors fails Probl
     result.stations() == (old self).stations() and result.usage() == (old self).usage()
   }
 
+  claim if succeeds {
+    identical(result.names, old @names) and result.tunnels == (old @tunnels).keys()
+  }
+
   // The factors are those of this table's block, with each station in the same row, and answers
   // will be checked against its entries.
   spec entries = (old @block).equations(old @row_of, (old @tunnels).keys())
@@ -591,12 +595,13 @@ pub fn Table.factor(take self, max_condition: F64 = 1e14) -> Factors fails Probl
 
   equations = @block.equations(@row_of, @tunnels.keys())
   roundings = @roundings(equations.diagonals)
+  spec tunnels = @tunnels.keys()
   Table { names, row_of, block, .. } = take self
   factored = block.factor(equations, roundings, max_condition) catch breakdown {
     fail :not_positive_definite(names.key_at(station_in(row_of, breakdown.row)))
   }
 
-  Factors { names, row_of, block: factored }
+  Factors { names, row_of, block: factored, tunnels: proof_only(tunnels) }
 }
 
 // Returns how many rounding errors each row is taken to have in its diagonal.
@@ -620,9 +625,19 @@ fn Table.writable_entry(self, a: Str, b: Str) -> (Entry, Int, Int) fails Problem
 }
 
 // A factored table, which can solve any number of right sides, such as east, north and height.
-pub type Factors { names: Set<Text>, row_of: List<u32>, block: Factored }
+pub type Factors {
+  names: Set<Text>,
+  row_of: List<u32>,
+  block: Factored,
+  // The table's tunnels, which only claims can read. The block's couplings are in the same order.
+  tunnels: ProofOnly<List<Link>>,
+}
   claim @row_of.size == @names.size and @block.shape.rows() == @names.size
   claim is_numbering(@row_of)
+  claim are_tunnels(@row_of, @block.shape, @tunnels) and @tunnels.all_distinct(link => link)
+  claim @block.equations.couplings.size == @tunnels.size and every at, link in @tunnels {
+    @block.equations.couplings[at].rows == Link { a: @row_of[link.a], b: @row_of[link.b] }
+  }
 
 // Returns the stations' names, in the order that they were given.
 pub fn Factors.stations(self) -> List<Text> { @names.keys() }

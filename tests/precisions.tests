@@ -199,6 +199,12 @@ test "a difference that overflows is named for its larger variance" {
   expect table.factor().precisions() fails :overflow("B")
 }
 
+test "of two equal variances, the earlier station's is named" {
+  order = each_order(["A", "B"])
+  table = table_of(order, [("A", "A", 1e-308), ("B", "B", 1e-308), ("A", "B", 0.0)])
+  expect table.factor().precisions() fails :overflow(name) and name == order[0]
+}
+
 test "two variances can be too large to add, and still have a difference" {
   precisions = table_of(each_order(["A", "B"]), [
     ("A", "A", 2e-308),
