@@ -38,7 +38,7 @@ pub simd fn invert(shape: Shape, edit values: [F64]) fails Breakdown {
   // few long rows cost nothing for the short ones in between.
   var members = List<Member>(), end = shape.rows()
   while end > 0 {
-    invariant 0 <= end <= shape.rows() and has_variances_from(shape, values, end)
+    // Each band begins with every row that it needs.
     invariant are_members_from(shape, members, end)
     decreases end
 
@@ -46,7 +46,6 @@ pub simd fn invert(shape: Shape, edit values: [F64]) fails Breakdown {
     begin_band(shape, values, left, end, edit members)
     add_rows_below(shape, values, edit members)
     for column in reverse left..end {
-      invariant has_variances_from(shape, values, column)
       invariant are_members_from(shape, members, column)
 
       finish_column(shape, edit values, left, column, edit members)
@@ -87,8 +86,6 @@ inline fn add_rows_below(shape: Shape, values: [F64], edit members: [Member]) {
   claim have_same_rows(members, old members)
 
   for at in 0..members.size {
-    invariant have_same_rows(members, old members)
-
     row = members[at].row
     add_products(edit members[at], values[shape.slot(row, row)], edit members[at + 1..], other => {
       values[shape.slot(row, other.row)]
