@@ -23,10 +23,14 @@ fn main() {
   factors = table.factor()
   answers = factors.solve(Map.of_pairs([("Sump", 1.0)]))
   Console.print(answers["Sump"].to_fixed(3))  // 3.000
+
+  precisions = factors.precisions()
+  Console.print(precisions.variance("Sump").sqrt().to_fixed(3))  // 1.732
 }
 ```
 
-demo/main.stet goes further, and adjusts a small mine's heights from its leveling runs.
+demo/main.stet goes further, and adjusts a small mine's heights from its leveling runs, with a
+standard deviation for each.
 
 | Call | What it does |
 |-|-|
@@ -42,6 +46,12 @@ demo/main.stet goes further, and adjusts a small mine's heights from its levelin
 | `factor()` | Overwrites the block with its L D L' factors, and keeps 8 bytes for each station and 16 for each tunnel to check answers with. To keep the table, write `(copy table).factor()`. |
 | `Factors.solve(right_side)` | Solves from a Map by name, as often as you like. A station that's left out has a zero. |
 | `Factors.solve_in_order(edit values)` | The same without name lookups, for one value a station in the order of `stations()`. |
+| `Factors.precisions()` | Overwrites the block with every station's and tunnel's precision. To go on solving, write `(copy factors).precisions()`. |
+| `Precisions.variance(name)` | Reads a station's own entry of the table's inverse. |
+| `Precisions.covariance(a, b)` | Reads the inverse's entry for a tunnel, from either end. For `(a, a)` it's the variance. |
+| `Precisions.variance_of_difference(a, b)` | Reads the two variances less twice the covariance, which is never negative. For `(a, a)` it's zero. |
+| `Precisions.variances()` | Lists the variances in the order of `stations()`. |
+| `Precisions.tunnels()` | Lists each tunnel once, in the order that you first gave it, with its `a`, `b`, `covariance` and `variance_of_difference`. `a` is the station that you gave earlier. |
 
 The equations have to be positive definite, as a survey's normal equations are once every part of it
 is tied to a fixed station. Otherwise `factor` fails, and names a station where that showed. It also
@@ -72,6 +82,25 @@ block. So give `Table.new` all the tunnels that you already know of, and give la
 `add_tunnels`. That takes about as long as `Table.new` on the whole survey, and briefly holds both the
 old block and the one that it chooses. The ordering suits long, narrow surveys, and not ones that keep
 forking: 40,000 stations in a balanced tree take 850 MB.
+
+## Precisions
+They're entries of the inverse, with no further scaling. Two stations that no tunnel joins are refused
+as `no_tunnel`. To learn how well two headings will meet, add their tunnel and leave its entry at
+zero.
+
+`Precisions` has the same `stations()` and `usage()` as the factors had, and keeps their block. It
+also keeps an index of the tunnels. While it's worked out, it holds about 270 bytes for each row that
+reaches the columns in hand. That takes up to about three times as long as `factor`, plus the time for
+the index.
+
+Each figure is right but for rounding, magnified as far as the table is ill-conditioned. A covariance
+is judged against the root of the product of its stations' variances, and a variance of the difference
+against their sum. So one that's tiny beside those may have no right digits, or be zero.
+
+Entries can be of any size that `factor` accepts, and the only limit is overflow. If a figure or a
+step on the way to one is above 1.8e308, the whole request fails with `overflow`, and names a station
+where that began. An own entry below 5.5e-309 always does that. A step can overflow when no figure
+would, but at the default `max_condition` that takes a variance of about 1e300 or more.
 
 ## What's proved
 - Every call ends, and none panics, except for running out of memory and for two mistakes of yours,
@@ -104,6 +133,17 @@ forking: 40,000 stations in a balanced tree take 850 MB.
   When `factor` or `solve_in_order` fails, it names the station of the row where the trouble showed.
 - The factors keep a copy of every station's and tunnel's entry. Each answer is checked against those
   before it's returned, unless a bound on its errors says that there's no need.
+- Working out the precisions only asks the block for entries that have slots, and each column takes in
+  every row that reaches it. The precisions report the same bytes as the factors did.
+- `precisions` is refused only as an `overflow`, which names the station of the row where that showed,
+  or an end of a tunnel whose figures aren't finite. Otherwise every figure is finite, every variance
+  is above zero, and no variance of a difference is negative. That holds because it's checked on every
+  call, and because a difference that rounds to below zero is given as zero.
+- Whatever the numbering, you can read the figures of just the stations and tunnels that you could
+  `set`. Any other pair is refused as `unknown_station` or `no_tunnel`. A tunnel's figures are the
+  same from either end, bit for bit, and a station paired with itself has its variance and zero.
+- The lists have each station and tunnel once, in the order that the table keeps them, with a tunnel's
+  earlier station first. They hold the same figures as reading by name, bit for bit.
 
 The proofs stop at the arithmetic: they follow where each number goes, and not whether it's right.
 They rely on the standard library's claims, and on a few that it only assumes, as of its sort.
@@ -118,14 +158,19 @@ They rely on the standard library's claims, and on a few that it only assumes, a
   survey is itself close to `max_condition`.
 - That the ordering makes rows short, and that `add_tunnel` tries a renumbering when NOTES.md says.
 - That `add_tunnels` counts as one try.
+- That the precisions are right, against the inverse of a full square, with own entries from 1e-304 to
+  1e307, and on large surveys by what their differences add up to.
+- That they're refused only if something overflows, that the station named is where that began, and
+  how long they take. That they reserve no second block was measured by hand.
+- That the table keeps its tunnels in the order that you first gave them.
 - Which `Problem` the other refusals give, and their wording.
 
 ## Speed
 These are from test/large_surveys.stet with the argument 1000000, on one core of a server processor,
 with the stations declared in a random order. Most of the time goes on looking up names.
 
-| Survey | Stations | Size | `new` | Filling in | `factor` | `solve` |
-|-|-:|-:|-:|-:|-:|-:|
-| Branching drifts | 1,000,000 | 480 MB | 0.7 s | 0.9 s | 0.45 s | 0.27 s |
-| Grid 20 wide | 1,000,000 | 175 MB | 0.9 s | 1.0 s | 0.21 s | 0.20 s |
-| Grid 300 wide | 300,000 | 653 MB | 0.2 s | 0.7 s | 0.90 s | 0.15 s |
+| Survey | Stations | Size | `new` | Filling in | `factor` | `solve` | `precisions` |
+|-|-:|-:|-:|-:|-:|-:|-:|
+| Branching drifts | 1,000,000 | 480 MB | 0.7 s | 0.9 s | 0.45 s | 0.27 s | 0.48 s |
+| Grid 20 wide | 1,000,000 | 175 MB | 0.9 s | 1.0 s | 0.21 s | 0.20 s | 0.25 s |
+| Grid 300 wide | 300,000 | 653 MB | 0.2 s | 0.7 s | 0.90 s | 0.15 s | 1.7 s |
