@@ -18,6 +18,10 @@ None.
    entries. A station's variance is above zero, and a variance of a difference is never below it.
 9. Every entry that working out the precisions needs already has a slot, so it never grows the block.
 10. Which precisions I can read, and how they're listed, never depends on the numbering.
+11. Striking out a tunnel changes only its entry and its two stations' own entries. Every other value
+    stays, bit for bit, and the other tunnels keep their order.
+12. Striking out a tunnel never renumbers or makes the block larger, and leaves no row longer than its
+    tunnels need.
 
 ## Other rules
 - Only positive definite equations are solved. Others can need rows to be exchanged, which would fill
@@ -30,16 +34,25 @@ None.
 - `add_tunnels` makes one try if any row has to grow, however short the tunnels and however many tries
   came before, and otherwise none. Its new tunnels earn tries back as if they'd been added one by one
   before that try. If it then widens, that counts as widening since the last try.
+- Striking out a tunnel neither uses a try nor earns one. The slots that it gives back are taken off
+  the widening since the last try, down to none, and tunnels grow only by what's added less what's
+  struck out.
 - A list of tunnels is refused with the `Problem` that `add_tunnel` gives for its first bad pair.
 - A renumbering that only ties is rejected.
 - Names are compared byte for byte. A repeated station is refused, and a repeated tunnel is the same
-  tunnel. A tunnel can't join a station to itself. Nothing can be removed.
+  tunnel. A tunnel can't join a station to itself. A station can't be removed.
 - A pair of stations with no tunnel can't be set, even to zero, and even where it has a slot.
 - A value or a right side that's infinite or NaN is refused, and so is an answer if it or a step on the
   way to it overflows. That names a station where the overflow began, and not one that it would have
   spread to.
+- A tunnel isn't struck out if one of its stations' own entries would overflow. That's refused as
+  `not_finite` for that own entry, or if both would, for the station that I named first.
 - What `add` has rounded away from an entry counts toward `max_condition` until that entry is `set`.
   So of two tables that hold the same values, one can be refused for how it came by them.
+- Striking out a tunnel doesn't let rounding error pass for a tie to a fixed station. Each of its
+  stations takes on what was rounded away from the tunnel's entry and in adding it. The station also
+  keeps the error that its own entry was taken to have before, up to the size of what's left. Both
+  count toward `max_condition` until that own entry is `set`.
 - A `factor` that fails has still used the table up, and a `precisions` that fails, the factors.
 - If every station's variance is in range and a tunnel's variance of the difference overflows, the
   refusal names that tunnel's station with the larger variance, or in a tie the one that I gave earlier.
