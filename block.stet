@@ -68,6 +68,15 @@ pub fn Block.widen(edit self, row: Int, extra: Size) {
   @shape.widen(row, extra)
 }
 
+// Drops entries from a row's left end, by sliding it and the later rows back along the block.
+pub fn Block.narrow(edit self, row: Int, spare: Size) {
+  proved require 0 <= row < @shape.rows(), spare < @shape.length(row)
+
+  start = @shape.starts[row]
+  @values.remove_range(start, start + spare)
+  @shape.narrow(row, spare)
+}
+
 // Returns a block of another shape, in which station s has moved from row from[s] to row to[s].
 // Only the diagonal and the links' entries are carried over, so all the others have to be zero.
 pub fn Block.reordered(self, take shape: Shape, from: [u32], to: [u32], links: [Link]) -> Block {

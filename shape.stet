@@ -57,6 +57,19 @@ pub fn Shape.covering(row_of: [u32], links: [Link]) -> Shape {
   Shape { starts }
 }
 
+// Returns the length that `Shape.covering` would give one row.
+pub fn length_needed(row_of: [u32], links: [Link], row: Size) -> Size {
+  proved require are_among(links, row_of.size), row < max_rows
+
+  var length = 1
+  for link in links {
+    (link_row, column) = lower(row_of[link.a], row_of[link.b])
+    if link_row == row { length = max(length, row - column + 1) }
+  }
+
+  length
+}
+
 // Returns the row and the column at which a symmetric entry is stored.
 pub fn lower(i: Int, j: Int) -> (Int, Int) { (max(i, j), min(i, j)) }
 
@@ -108,6 +121,18 @@ pub fn Shape.widen(edit self, row: Int, extra: Size) {
   }
 
   for later in row + 1..@starts.size { @starts[later] += extra }
+}
+
+// Takes slots away from a row's left end.
+pub fn Shape.narrow(edit self, row: Int, spare: Size) {
+  proved require 0 <= row < @rows(), spare < @length(row)
+
+  claim @starts.size == old @starts.size
+  claim every r in 0..@starts.size {
+    @starts[r] == (old @starts)[r] - if r > row { spare } else { 0 }
+  }
+
+  for later in row + 1..@starts.size { @starts[later] -= spare }
 }
 
 // Whether a link's entry has a slot, if station s is given row row_of[s].

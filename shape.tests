@@ -41,3 +41,11 @@ test "every entry that elimination fills has a slot of its own" (pairs: List<(Ro
 
   expect slots == List.filled_by(shape.slots(), slot => slot)
 }
+
+test "a row needs the length that it's laid out with" (pairs: List<(Row, Row)>) {
+  (row_of, links) = ([u32(3), 0, 7, 1, 6, 2, 5, 4], pairs.map(((a, b)) => Link { a, b }))
+  shape = Shape.covering(row_of, links)
+  for row in 0..8 {
+    expect length_needed(row_of, links, row) == shape.length(row)
+  }
+}
