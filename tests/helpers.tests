@@ -1,0 +1,54 @@
+// Builds small tables from their entries, and checks their figures.
+
+import skyline { Precisions, Table, TunnelPrecision }
+
+// An entry for a station if its two names are the same, and otherwise for a tunnel.
+pub type Entry = (Text, Text, F64)
+
+pub fn table_of(stations: [Text], entries: [Entry]) -> Table {
+  tunnels = entries.filter(((a, b, _)) => a != b).map(((a, b, _)) => (a, b))
+  var table = Table.new(stations, tunnels)
+  for (a, b, value) in entries { table.set(a, b, value) }
+  table
+}
+
+// Runs the test once for each order of the stations.
+pub fn each_order(stations: [Text]) -> List<Text> {
+  var order = List<Text>()
+  for name in stations { order.insert(each(0..=order.size), name) }
+  order
+}
+
+pub fn is_right(figure: F64, expected: F64) -> Bool {
+  figure.is_near(expected, 1e-9 * expected.abs())
+}
+
+pub fn expect_variances(precisions: Precisions, expected: [F64]) {
+  listed = precisions.variances()
+  expect listed.size == expected.size
+  for at, name in precisions.stations() {
+    expect is_right(listed[at], expected[at]) and precisions.variance(name) == listed[at]
+  }
+}
+
+// Each item has a tunnel's names, its covariance and its variance of the difference.
+pub fn expect_tunnels(precisions: Precisions, expected: [(Text, Text, F64, F64)]) {
+  listed = precisions.tunnels()
+  expect listed.size == expected.size
+  for at, (a, b, covariance, difference) in expected {
+    expect_pair(precisions, a, b, covariance, difference)
+    expect listed[at] == TunnelPrecision {
+      a,
+      b,
+      covariance: precisions.covariance(a, b),
+      variance_of_difference: precisions.variance_of_difference(a, b),
+    }
+  }
+}
+
+pub fn expect_pair(precisions: Precisions, a: Str, b: Str, covariance: F64, difference: F64) {
+  for (from, to) in [(a, b), (b, a)] {
+    expect is_right(precisions.covariance(from, to), covariance)
+    expect is_right(precisions.variance_of_difference(from, to), difference)
+  }
+}
