@@ -16,7 +16,7 @@ const growth_share = 8
 type Tries = Int where 0 <= it <= burst
 
 pub type Pace {
-  // The slots that widening has added since the last try.
+  // The slots that widening has added since the last try, less those given back.
   pub readonly widened_by: Size,
   tries_left: Tries,
   // How many tunnels there were when the next try began to be earned.
@@ -45,6 +45,8 @@ pub fn Pace.note_widening(edit self, extra: Size) {
 
   @widened_by += extra
 }
+
+pub fn Pace.note_narrowing(edit self, spare: Size) { @widened_by = max(@widened_by - spare, 0) }
 
 pub fn Pace.note_try(edit self, tunnels: Size) {
   claim @widened_by <= 0

@@ -21,6 +21,15 @@ pub fn Losses.add_station(edit self) { @by_station.push(0.0) }
 
 pub fn Losses.add_tunnel(edit self) { @by_tunnel.push(0.0) }
 
+// Notes that a tunnel is gone. Its entry was added to its stations' own, and so is what it had
+// lost.
+pub fn Losses.remove_tunnel(edit self, at: Size, link: Link) {
+  proved require @has(:tunnel(at)), @has(:station(link.a)), @has(:station(link.b))
+
+  lost = @by_tunnel.remove(at)
+  for id in [link.a, link.b] { @by_station[id] += lost }
+}
+
 // Notes that an entry has been given a new value, which owes nothing to its old one.
 pub fn Losses.note_set(edit self, entry: Entry) {
   proved require @has(entry)

@@ -25,3 +25,11 @@ test "losses in opposite directions make up for one another" {
   for amount in [1e-12, -1e-12] { losses.note_sum(:station(0), 1e6, amount) }
   expect losses.roundings([1.0], []) == [1.0]
 }
+
+test "a tunnel that's removed leaves its loss to its stations, and the others keep theirs" {
+  var losses = Losses.new(4, 3)
+  for at in 0..3 { losses.note_sum(:tunnel(at), 1e20, F64(at + 1)) }
+  losses.note_sum(:station(1), 1e20, -1.0)
+  losses.remove_tunnel(0, Link { a: 1, b: 3 })
+  expect losses.by_station == [0.0, 0.0, 0.0, 1.0] and losses.by_tunnel == [2.0, 3.0]
+}

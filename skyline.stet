@@ -17,8 +17,8 @@ import ./ordering
 import ./pace { Pace }
 import ./rounding { Entry, Losses }
 import ./shape {
-  Link, Shape, are_among, fill_has_a_slot, is_filled, is_needed, is_numbering, lower, max_rows,
-  slots_add_up, tight_is_smallest,
+  Link, Shape, are_among, fill_has_a_slot, is_filled, is_needed, is_numbering, length_needed, lower,
+  max_rows, slots_add_up, tight_is_smallest,
 }
 
 pub type Problem =
@@ -62,6 +62,8 @@ pub fn Usage.bytes(self) -> Int { @block_bytes + @offset_bytes }
 pub type Decision = already_fits | widened | renumbered
 
 pub data Growth { decision: Decision, before: Usage, after: Usage }
+
+pub data Shrinkage { before: Usage, after: Usage }
 
 // A survey's equations, before they're solved.
 pub type Table {
@@ -511,6 +513,41 @@ fn renumber_or_widen(edit block: Block, edit row_of: List<u32>, links: [Link]) -
   if renumber_below(edit block, edit row_of, links, widened.slots()) { return true }
   block = block.reordered(widened, row_of, row_of, links)
   false
+}
+
+// Adds a tunnel's entry to both of its stations' own, which takes a leg's weight off them, and then
+// removes the tunnel. The block gives back the slots that no other tunnel needs.
+pub fn Table.strike_out(edit self, a: Str, b: Str) -> Shrinkage fails Problem {
+  link = tunnel_between(@names, a, b)
+  at = @tunnels.position(link) else fail :no_tunnel(a, b)
+  value = @get(a, b)
+  for name in [a, b] {
+    if not (@get(name, name) + value).is_finite() { fail :not_finite(name, name) }
+  }
+
+  before = @usage()
+  for id in [link.a, link.b] {
+    row = @row_of[id]
+    own = @block.get(row, row)
+    @block.set(row, row, own + value)
+    @losses.note_sum(:station(id), own, value)
+  }
+
+  @remove(link, at)
+  Shrinkage { before, after: @usage() }
+}
+
+// Takes a link out of the tunnels, where it's at position `at`, and shortens its row if it can.
+fn Table.remove(edit self, link: Link, at: Size) {
+  @tunnels.retain(other => other != link)
+  @losses.remove_tunnel(at, link)
+
+  // A longer tunnel in the same row would keep the slot.
+  (row, column) = lower(@row_of[link.a], @row_of[link.b])
+  @block.set(row, column, 0.0)
+  spare = @block.shape.length(row) - length_needed(@row_of, @tunnels.keys(), row)
+  @block.narrow(row, spare)
+  @pace.note_narrowing(spare)
 }
 
 // Renumbers the stations if that shrinks the block, and returns whether it did.

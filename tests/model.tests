@@ -10,6 +10,8 @@ type Step =
   | add_station(Station)
   | add_tunnel(Station, Station)
   | add_tunnels(List<(Station, Station)>)
+  | strike_out(Station, Station)
+  | strike_out_any(u8)
   | set(Station, Station, F64)
   | add(Station, Station, F64)
   | fill(F64)
@@ -47,6 +49,34 @@ fn Model.set(edit self, a: Station, b: Station, value: F64) -> Bool {
   true
 }
 
+fn Model.strike_out(edit self, a: Station, b: Station) -> Bool {
+  if not @is_joined[a][b] { return false }
+  var struck = copy self
+  for end in [a, b] {
+    if not struck.set(end, end, @entries[end][end] + @entries[a][b]) { return false }
+  }
+
+  for (from, to) in [(a, b), (b, a)] {
+    struck.entries[from][to] = 0.0
+    struck.is_joined[from][to] = false
+  }
+
+  self = struck
+  true
+}
+
+// Lists each tunnel from both ends.
+fn Model.tunnels(self) -> List<(Station, Station)> {
+  var tunnels = List<(Station, Station)>()
+  for a in 0..most {
+    for b in 0..most {
+      if @is_joined[a][b] { tunnels.push((a, b)) }
+    }
+  }
+
+  tunnels
+}
+
 fn is_accepted(call: fn() fails skyline.Problem) -> Bool {
   call() catch _ { return false }
   true
@@ -69,6 +99,20 @@ fn take_step(edit table: Table, edit model: Model, step: Step) {
         expect growth.before == before and growth.after == table.usage()
         if growth.decision is :already_fits { expect growth.after == before }
       })
+    }
+    :strike_out(a, b) => {
+      expect model.strike_out(a, b) == is_accepted(() => {
+        shrinkage = table.strike_out("{a}", "{b}")
+        expect shrinkage.before == before and shrinkage.after == table.usage()
+        expect shrinkage.after.bytes() <= before.bytes()
+      })
+    }
+    // Two stations that are drawn at random seldom have a tunnel.
+    :strike_out_any(choice) => {
+      tunnels = model.tunnels()
+      if tunnels.is_empty() { return }
+      (a, b) = tunnels[choice % tunnels.size]
+      take_step(edit table, edit model, :strike_out(a, b))
     }
     :set(a, b, value) => {
       expect is_accepted(() => table.set("{a}", "{b}", value)) == model.set(a, b, value)
