@@ -10,8 +10,15 @@ import ./shape { Link, are_among }
 // An entry that can be written, by its station's id or its tunnel's position.
 pub type Entry = station(Size) | tunnel(Size)
 
-// What adding has rounded away from each entry since it was last set.
-pub type Losses { pub readonly by_station: List<F64>, pub readonly by_tunnel: List<F64> }
+pub type Losses {
+  // What adding has rounded away from each entry since it was last set.
+  pub readonly by_station: List<F64>,
+  pub readonly by_tunnel: List<F64>,
+  // How much error a station's own entry may have kept from before a tunnel was struck out. Its
+  // sign isn't known, so no loss can make up for it. Few stations have any.
+  doubts: Map<Size, F64> = Map(),
+}
+  claim every id, _ in @doubts { id < @by_station.size }
 
 pub fn Losses.new(stations: Size, tunnels: Size) -> Losses {
   Losses { by_station: List.filled(stations, 0.0), by_tunnel: List.filled(tunnels, 0.0) }
@@ -35,7 +42,10 @@ pub fn Losses.note_set(edit self, entry: Entry) {
   proved require @has(entry)
 
   match entry {
-    :station(id) => @by_station[id] = 0.0
+    :station(id) => {
+      @by_station[id] = 0.0
+      @doubts.swap_remove(id)
+    }
     :tunnel(at) => @by_tunnel[at] = 0.0
   }
 }
@@ -48,6 +58,18 @@ pub fn Losses.note_sum(edit self, entry: Entry, value: F64, amount: F64) {
     :station(id) => @by_station[id] += lost_in_sum(value, amount)
     :tunnel(at) => @by_tunnel[at] += lost_in_sum(value, amount)
   }
+}
+
+// Notes that a tunnel's entry has been added to the own entry of a station that had this many.
+//
+// If the caller summed that own entry, it has errors that no loss records. They stay when a heavy
+// leg's weight comes off, and could then pass for a tie, though for none larger than what's left.
+pub fn Losses.note_strike(edit self, id: Size, tunnels: Size, own: F64, value: F64) {
+  proved require @has(:station(id))
+
+  @note_sum(:station(id), own, value)
+  assumed = F64(tunnels + 1) * F64.epsilon() * own.abs()
+  @doubts[id] = min(max(assumed, @doubts.get(id) else 0.0), (own + value).abs())
 }
 
 // Returns exactly what a + b rounds away (Dekker).
@@ -73,6 +95,8 @@ pub fn Losses.roundings(self, diagonals: [F64], links: [Link]) -> List<F64> {
     share = @by_tunnel[at].abs() / diagonals[link.a].sqrt() / diagonals[link.b].sqrt()
     for id in [link.a, link.b] { lost[id] += share }
   }
+
+  for id, doubt in @doubts { lost[id] = max(lost[id], doubt / diagonals[id]) }
 
   List.filled_by(diagonals.size, id => {
     max(terms[id] * coarseness(diagonals[id]), lost[id] / F64.epsilon())

@@ -33,3 +33,13 @@ test "a tunnel that's removed leaves its loss to its stations, and the others ke
   losses.remove_tunnel(0, Link { a: 1, b: 3 })
   expect losses.by_station == [0.0, 0.0, 0.0, 1.0] and losses.by_tunnel == [2.0, 3.0]
 }
+
+test "a station keeps the error that it was taken to have before a strike, until it's set" {
+  var losses = Losses.new(1, 0)
+  losses.note_strike(0, 2, 1000.0, -990.0)
+  expect losses.roundings([10.0], []) == [300.0]
+  losses.note_strike(0, 1, 10.0, -6.0)
+  expect losses.roundings([4.0], []) == [750.0]
+  losses.note_set(:station(0))
+  expect losses.roundings([4.0], []) == [1.0]
+}

@@ -530,7 +530,7 @@ pub fn Table.strike_out(edit self, a: Str, b: Str) -> Shrinkage fails Problem {
     row = @row_of[id]
     own = @block.get(row, row)
     @block.set(row, row, own + value)
-    @losses.note_sum(:station(id), own, value)
+    @losses.note_strike(id, @tunnels.count(each => each.a == id or each.b == id), own, value)
   }
 
   @remove(link, at)
@@ -604,8 +604,8 @@ fn renumber_below(
 //
 // A table counts as singular if its rounding errors are seen to be magnified to more than
 // max_condition times the size of one. Those are one for each station and each end of a tunnel, or
-// what `add` has rounded away where that's more. An F64 has about 16 digits, so beyond the default,
-// an answer could be mostly error.
+// what `add` has rounded away or `strike_out` has left behind, where that's more. An F64 has about
+// 16 digits, so beyond the default, an answer could be mostly error.
 pub fn Table.factor(take self, max_condition: F64 = 1e14) -> Factors fails Problem {
   require max_condition >= 1.0
 

@@ -142,6 +142,87 @@ test "whatever was put in and taken out, a survey is solved just if all of it is
   }
 }
 
+// Gives each own entry as one sum, so that the table can't see what was rounded away from it. No
+// two of the legs join the same stations.
+fn summed_table(stations: Int, observations: [Observation]) -> Table {
+  var table = Table.new(List.filled_by(stations, at => "{at}"), [])
+  var sums = List.filled(stations, 0.0)
+  for seen in observations {
+    sums[seen.a] += seen.weight
+    if seen.a == seen.b { continue }
+    sums[seen.b] += seen.weight
+    _ = table.add_tunnel("{seen.a}", "{seen.b}")
+    table.set("{seen.a}", "{seen.b}", -seen.weight)
+  }
+
+  for at, sum in sums { table.set("{at}", "{at}", sum) }
+  table
+}
+
+fn once(a: Int, b: Int, weight: F64) -> Observation { Observation { a, b, weight, times: 1 } }
+
+test "a station is adrift once its legs are struck out, in any unit" {
+  unit = F64(10).powi(each(-307..=307))
+  legs = [once(0, 2, 0.1 * unit), once(1, 2, 0.2 * unit)]
+  var table = summed_table(3, legs + [once(0, 0, unit), once(1, 1, unit)])
+  for name in ["0", "1"] { _ = table.strike_out(name, "2") }
+  expect table.factor() fails :not_positive_definite("2")
+}
+
+test "a heavy leg that's struck out leaves no tie behind" {
+  heavy = once(0, 1, F64(10).powi(each(0..=20)))
+  light = once(1, 2, each(0.1, 0.3, 0.7))
+  var table = summed_table(3, [once(0, 0, heavy.weight), heavy, light])
+  _ = table.strike_out("0", "1")
+  expect table.factor() fails :not_positive_definite("1" | "2")
+}
+
+test "what was rounded away from a tunnel that's struck out leaves no tie behind either" {
+  var table = summed_table(3, [once(0, 0, 1.0), once(0, 1, 0.3), once(1, 2, 0.5)])
+  slip = each(1e3, 1e4, 1e5, 1e6, 1e7, 1e8)
+  for amount in [slip, -slip] { table.add("0", "1", amount) }
+  _ = table.strike_out("0", "1")
+  expect table.factor() fails :not_positive_definite("1" | "2")
+}
+
+test "own entries that a heavy leg left in doubt can be set afresh" {
+  light = [once(0, 0, 1.0), once(0, 1, 1.0), once(1, 2, 1.0)]
+  var table = summed_table(3, light + [once(0, 2, 1e15)])
+  _ = table.strike_out("0", "2")
+  expect table.factor() fails :not_positive_definite(_)
+
+  for name in ["0", "2"] { table.set(name, name, table.get(name, name)) }
+  expect_right_verdict(table, light)
+}
+
+test "a leg that leaves nothing behind can be measured again, however heavy it was" {
+  var table = summed_table(2, [once(0, 1, each(1.0, 1e20, 1e308))])
+  _ = table.strike_out("0", "1")
+  observations = [once(0, 0, 1.0), once(0, 1, 0.3)]
+  for seen in observations { enter(edit table, seen, 1.0) }
+  expect_right_verdict(table, observations)
+}
+
+test "whatever was struck out, a survey is solved just if all of it is tied down" {
+  var rng = random.new(each(0..100)), observations = List<Observation>()
+  is_summed = each(false, true)
+  for _ in 0..16 {
+    seen = any_observation(8, edit rng)
+    (a, b) = (min(seen.a, seen.b), max(seen.a, seen.b))
+    if observations.any(other => other.a == a and other.b == b) { continue }
+    observations.push(Observation { ..seen, a, b, times: if is_summed { 1 } else { seen.times } })
+  }
+
+  var table = summed_table(8, observations)
+  if not is_summed { start_afresh(edit table, observations) }
+  while observations.find_where(seen => seen.a != seen.b) is some(at) {
+    leg = observations.remove(at)
+    _ = table.strike_out("{leg.a}", "{leg.b}")
+    expect_right_verdict(table, observations)
+    rng.shuffle(edit observations)
+  }
+}
+
 // Below about 2e-308, an F64 has fewer digits the smaller it is.
 test "a survey with no fixed station is refused even if its weights have few digits" {
   names: List<Text> = ["Portal", "Adit", "Sump", "Winze"]
