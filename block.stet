@@ -72,6 +72,17 @@ pub fn Block.widen(edit self, row: Int, extra: Size) {
 pub fn Block.narrow(edit self, row: Int, spare: Size) {
   proved require 0 <= row < @shape.rows(), spare < @shape.length(row)
 
+  claim @shape.rows() == (old @shape).rows() and @shape.slots() == (old @shape).slots() - spare
+  claim every r in 0..@shape.rows() {
+    @shape.length(r) == (old @shape).length(r) - if r == row { spare } else { 0 }
+  }
+
+  claim every r: Int {
+    every c: Int {
+      identical(@get(r, c), if @shape.has_slot(r, c) { (old self).get(r, c) } else { 0.0 })
+    }
+  }
+
   start = @shape.starts[row]
   @values.remove_range(start, start + spare)
   @shape.narrow(row, spare)

@@ -61,8 +61,14 @@ pub fn Shape.covering(row_of: [u32], links: [Link]) -> Shape {
 pub fn length_needed(row_of: [u32], links: [Link], row: Size) -> Size {
   proved require are_among(links, row_of.size), row < max_rows
 
+  claim 1 <= result <= row + 1 and is_needed(row_of, links, row, result)
+  claim every link in links { reaches(row_of, link, row, result) }
+
   var length = 1
-  for link in links {
+  for at, link in links {
+    invariant 1 <= length <= row + 1 and is_needed(row_of, links, row, length)
+    invariant every done in links[..at] { reaches(row_of, done, row, length) }
+
     (link_row, column) = lower(row_of[link.a], row_of[link.b])
     if link_row == row { length = max(length, row - column + 1) }
   }
@@ -155,6 +161,14 @@ pub spec fn is_needed(row_of: [u32], links: [Link], row: Int, length: Int) -> Bo
       and max(row_of[link.a], row_of[link.b]) == row
       and min(row_of[link.a], row_of[link.b]) == row + 1 - length
   }
+}
+
+// Whether a row of this length has a slot for a link, or the link's entry is in another row.
+pub spec fn reaches(row_of: [u32], link: Link, row: Int, length: Int) -> Bool {
+  link.a < row_of.size
+    and link.b < row_of.size
+    and (max(row_of[link.a], row_of[link.b]) != row
+      or min(row_of[link.a], row_of[link.b]) > row - length)
 }
 
 // Whether each link's ends are among this many stations.

@@ -518,6 +518,33 @@ fn renumber_or_widen(edit block: Block, edit row_of: List<u32>, links: [Link]) -
 // Adds a tunnel's entry to both of its stations' own, which takes a leg's weight off them, and then
 // removes the tunnel. The block gives back the slots that no other tunnel needs.
 pub fn Table.strike_out(edit self, a: Str, b: Str) -> Shrinkage fails Problem {
+  spec has_tunnel = a != b and (old self).is_writable(a, b)
+
+  claim succeeds
+    == (has_tunnel
+      and (old self).own_with(a, b).is_finite()
+      and (old self).own_with(b, a).is_finite())
+  claim if fails problem { (old self).is_refusal_to_strike(a, b, problem) }
+  claim if succeeds {
+    @stations() == (old self).stations() and @loses_only(old self, a, b)
+  } else {
+    identical(self, old self)
+  }
+
+  // The other tunnels keep their order.
+  claim if succeeds {
+    @tunnels.keys() == (old @tunnels).keys().filter(link => not joins(old @names, link, a, b))
+  }
+
+  claim if succeeds {
+    result.before == (old self).usage() and result.after == @usage()
+  }
+
+  // No station moves, the block never grows, and no other is reserved. A table's own claims say
+  // that no row is left too long or too short.
+  claim @row_of == old @row_of and @usage().bytes() <= (old self).usage().bytes()
+  claim Block.new never called
+
   link = tunnel_between(@names, a, b)
   at = @tunnels.position(link) else fail :no_tunnel(a, b)
   value = @get(a, b)
@@ -525,6 +552,7 @@ pub fn Table.strike_out(edit self, a: Str, b: Str) -> Shrinkage fails Problem {
     if not (@get(name, name) + value).is_finite() { fail :not_finite(name, name) }
   }
 
+  prove link.a < link.b < @row_of.size
   before = @usage()
   for id in [link.a, link.b] {
     row = @row_of[id]
@@ -539,14 +567,55 @@ pub fn Table.strike_out(edit self, a: Str, b: Str) -> Shrinkage fails Problem {
 
 // Takes a link out of the tunnels, where it's at position `at`, and shortens its row if it can.
 fn Table.remove(edit self, link: Link, at: Size) {
+  proved require at < @tunnels.size, @tunnels.key_at(at) == link, link.a < link.b < @names.size
+
+  claim identical(@names, old @names) and @row_of == old @row_of
+  claim @tunnels.keys() == (old @tunnels).keys().filter(other => other != link)
+  claim @block.shape.slots() <= (old @block).shape.slots()
+  claim every a in 0..@names.size {
+    every b in 0..@names.size {
+      spec is_struck = min(a, b) == link.a and max(a, b) == link.b
+      identical(
+        @block.between(@row_of, a, b),
+        if is_struck { 0.0 } else { (old @block).between(@row_of, a, b) },
+      )
+        and is_linked(@tunnels.keys(), a, b)
+          == (is_linked((old @tunnels).keys(), a, b) and not is_struck)
+    }
+  }
+
   @tunnels.retain(other => other != link)
+  prove identical(@tunnels.keys(), (old @tunnels).keys().filter(other => other != link))
+  prove @tunnels.size == old @tunnels.size - 1
+  prove every each in @tunnels.keys() { each != link and (old @tunnels).has(each) }
+  prove every each in (old @tunnels).keys() { each == link or @tunnels.has(each) }
   @losses.remove_tunnel(at, link)
+  prove are_among(@tunnels.keys(), @row_of.size)
+  prove every a in 0..@names.size {
+    every b in 0..@names.size {
+      is_linked(@tunnels.keys(), a, b)
+        == (is_linked((old @tunnels).keys(), a, b)
+          and not (min(a, b) == link.a and max(a, b) == link.b))
+    }
+  }
 
   // A longer tunnel in the same row would keep the slot.
   (row, column) = lower(@row_of[link.a], @row_of[link.b])
   @block.set(row, column, 0.0)
+  prove every each in @tunnels.keys() { @block.shape.covers(@row_of, each) }
   spare = @block.shape.length(row) - length_needed(@row_of, @tunnels.keys(), row)
+  prove spare >= 0
+  prove @block.is_zero_outside(@row_of, @tunnels.keys())
+  spec wide = @block
   @block.narrow(row, spare)
+  prove every each in @tunnels.keys() { @block.shape.covers(@row_of, each) }
+  prove @block.shape.is_tight(@row_of, @tunnels.keys())
+  prove every a in 0..@names.size {
+    every b in 0..@names.size {
+      identical(@block.between(@row_of, a, b), wide.between(@row_of, a, b))
+    }
+  }
+
   @pace.note_narrowing(spare)
 }
 
@@ -884,6 +953,43 @@ pub spec fn Table.differs_only_at(self, earlier: Table, a: Str, b: Str, value: F
     every d: Text {
       identical(@entry(c, d), if is_same_pair(a, b, c, d) { value } else { earlier.entry(c, d) })
     }
+  }
+}
+
+// Whether this is an earlier table without the tunnel between a and b, whose entry has been added
+// to their own. Every other value is the same, bit for bit.
+pub spec fn Table.loses_only(self, earlier: Table, a: Str, b: Str) -> Bool {
+  identical(@entry(a, b), 0.0)
+    and identical(@entry(a, a), earlier.own_with(a, b))
+    and identical(@entry(b, b), earlier.own_with(b, a))
+    and every c: Text {
+      every d: Text {
+        (((c == a or c == b) and (d == a or d == b))
+            or identical(@entry(c, d), earlier.entry(c, d)))
+          and @is_writable(c, d) == (earlier.is_writable(c, d) and not is_same_pair(a, b, c, d))
+      }
+    }
+}
+
+// A station's own entry, plus that of its tunnel to another.
+pub spec fn Table.own_with(self, name: Str, other: Str) -> F64 {
+  @entry(name, name) + @entry(name, other)
+}
+
+spec fn joins(names: Set<Text>, link: Link, a: Str, b: Str) -> Bool {
+  (first, second) = (names.position(a) else -1, names.position(b) else -1)
+  link.a == min(first, second) and link.b == max(first, second)
+}
+
+spec fn Table.is_refusal_to_strike(self, a: Str, b: Str, problem: Problem) -> Bool {
+  match problem {
+    :no_tunnel(from, to) =>
+      @names.has(a) and @names.has(b) and not @is_writable(a, b) and from == a and to == b
+    :not_finite(name, same) => a != b
+      and @is_writable(a, b)
+      and same == name
+      and name == if @own_with(a, b).is_finite() { b } else { a }
+    else => is_refusal(@names, a, b, problem)
   }
 }
 
