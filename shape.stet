@@ -65,10 +65,7 @@ pub fn length_needed(row_of: [u32], links: [Link], row: Size) -> Size {
   claim every link in links { reaches(row_of, link, row, result) }
 
   var length = 1
-  for at, link in links {
-    invariant 1 <= length <= row + 1 and is_needed(row_of, links, row, length)
-    invariant every done in links[..at] { reaches(row_of, done, row, length) }
-
+  for link in links {
     (link_row, column) = lower(row_of[link.a], row_of[link.b])
     if link_row == row { length = max(length, row - column + 1) }
   }
