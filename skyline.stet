@@ -548,21 +548,33 @@ pub fn Table.strike_out(edit self, a: Str, b: Str) -> Shrinkage fails Problem {
   link = tunnel_between(@names, a, b)
   at = @tunnels.position(link) else fail :no_tunnel(a, b)
   value = @get(a, b)
-  for name in [a, b] {
-    if not (@get(name, name) + value).is_finite() { fail :not_finite(name, name) }
-  }
+  if not (@get(a, a) + value).is_finite() { fail :not_finite(a, a) }
+  if not (@get(b, b) + value).is_finite() { fail :not_finite(b, b) }
 
-  prove link.a < link.b < @row_of.size
   before = @usage()
-  for id in [link.a, link.b] {
-    row = @row_of[id]
-    own = @block.get(row, row)
-    @block.set(row, row, own + value)
-    @losses.note_strike(id, @tunnels.count(each => each.a == id or each.b == id), own, value)
-  }
-
+  @take_on(link.a, value)
+  @take_on(link.b, value)
   @remove(link, at)
   Shrinkage { before, after: @usage() }
+}
+
+// Adds the entry of a tunnel that's being struck out to the own entry of one of its stations.
+fn Table.take_on(edit self, id: u32, value: F64) {
+  proved require id < @names.size
+
+  claim identical(@names, old @names) and identical(@tunnels, old @tunnels)
+  claim @row_of == old @row_of and identical(@block.shape, (old @block).shape)
+  claim every a in 0..@names.size {
+    every b in 0..@names.size {
+      spec was = (old @block).between(@row_of, a, b)
+      identical(@block.between(@row_of, a, b), if a == id and b == id { was + value } else { was })
+    }
+  }
+
+  row = @row_of[id]
+  own = @block.get(row, row)
+  @block.set(row, row, own + value)
+  @losses.note_strike(id, @tunnels.count(link => link.a == id or link.b == id), own, value)
 }
 
 // Takes a link out of the tunnels, where it's at position `at`, and shortens its row if it can.
