@@ -40,6 +40,7 @@ standard deviation for each.
 | `add_station(name)` | Adds a station. |
 | `add_tunnel(a, b)` | Returns `already_fits`, `widened` or `renumbered`, with the bytes before and after. |
 | `add_tunnels(pairs)` | Adds a whole list or none of it, and returns one such result. If any row has to grow, it always tries a renumbering. |
+| `strike_out(a, b)` | Adds a tunnel's entry to both of its stations' own, and removes the tunnel. Returns the bytes `before` and `after`. |
 | `renumber()` | Renumbers if that shrinks the block, and says whether it did. |
 | `usage()` | Returns the bytes in use in the block and its offset table. Spare capacity isn't counted, nor are the names and what else is kept for each station and tunnel. |
 | `stations()` | Lists the names in the order that you gave them. |
@@ -71,8 +72,9 @@ terms or of the largest unknown. The limits are these, and each refusal names a 
   correction takes about as long as solving. No table is known to need that many.
 
 Build entries up with `add`, which keeps track of what it rounds away, so that `factor` can tell a
-weak tie from an error. You can take a leg out again by adding its negative. A value that you `set` is
-taken to have no more than one rounding error for its station and each tunnel there.
+weak tie from an error. You can take a leg out again by adding its negative, or with its tunnel by
+`strike_out`. A value that you `set` is taken to have no more than one rounding error for its station
+and each tunnel there.
 
 During a long run of new tunnels, most are widened for without a try at renumbering (NOTES.md has the
 rule), so call `renumber()` afterward. A renumbering briefly holds both the old block and the new.
@@ -82,6 +84,28 @@ block. So give `Table.new` all the tunnels that you already know of, and give la
 `add_tunnels`. That takes about as long as `Table.new` on the whole survey, and briefly holds both the
 old block and the one that it chooses. The ordering suits long, narrow surveys, and not ones that keep
 forking: 40,000 stations in a balanced tree take 850 MB.
+
+## Striking out a leg
+`table.strike_out("Sump", "Portal")` takes a tunnel out of an unsolved table, from either end. Its
+entry is added to both stations' own entries, whatever its sign, which in a leveling survey takes the
+leg's weight off both. The right side is yours to correct.
+
+The tunnel then reads as zero, can't be set, and has no precisions. Both stations stay, and the other
+tunnels keep their order. If you add it again, it's a new tunnel, which starts at zero and is listed
+last.
+
+Nothing is renumbered, so `renumber()` may shrink the block further. The slots that no other tunnel
+needs are given back where the block lies. They become spare capacity for later tunnels, and aren't
+returned to the system until the block is replaced or dropped. Each call costs a pass over the table,
+which is about 3 ms for 100,000 stations in a grid 20 wide.
+
+It's refused as `unknown_station` (of two, the first), `tunnel_to_itself` or `no_tunnel`, or as
+`not_finite` if an own entry would overflow.
+
+If the leg was all that tied part of the survey down, `factor` refuses the table. So that rounding
+can't pass for a tie, both own entries are taken to keep the errors that they had while the leg was in
+them. After a leg some 1e13 times heavier than what's left, or less in a survey that's only weakly
+held, a sound table can be refused too. Then `set` those two own entries afresh.
 
 ## Precisions
 They're entries of the inverse, with no further scaling. Two stations that no tunnel joins are refused
@@ -126,8 +150,13 @@ would, but at the default `max_condition` that takes a variance of about 1e300 o
   first such pair. It says `already_fits` just if no row has to grow, and then moves nothing. Otherwise
   the block is no larger than widening or the ordering would make it, and it renumbers only if that's
   smaller than widening. It reserves at most one new block.
-- Whether `get`, `set`, `add`, `add_station`, `add_tunnel` or `add_tunnels` is accepted doesn't depend
-  on the numbering, and one that's refused changes nothing.
+- `strike_out` adds the tunnel's entry to its two stations' own entries, and the tunnel then reads as
+  zero and can't be set. Every station stays, every other value stays bit for bit, and the other
+  tunnels stay in their order. It never renumbers, makes the block larger or reserves another, and it
+  reports the bytes before and after. It's refused just for the four reasons above, each with its own
+  `Problem`.
+- Whether `get`, `set`, `add`, `add_station`, `add_tunnel`, `add_tunnels` or `strike_out` is accepted
+  doesn't depend on the numbering, and one that's refused changes nothing.
 - `solve` and `solve_in_order` put each station's right side in that station's row, and return that
   row's answer under its name. Every answer is finite, and a refused right side is left as it was.
   When `factor` or `solve_in_order` fails, it names the station of the row where the trouble showed.
@@ -153,16 +182,19 @@ They rely on the standard library's claims, and on a few that it only assumes, a
   and on large surveys with known heights. That includes entries and right sides from the whole range
   of an F64, and so the arithmetic of the check and of the bound that spares it.
 - That singular tables are refused and sound ones aren't, and where `max_condition` draws the line.
-  This is an estimate, from one or two trial solutions and a tally of what `add` rounded away.
+  This is an estimate, from one or two trial solutions and a tally of what `add` rounded away and
+  `strike_out` left behind.
 - That the row where trouble shows is one that's at fault. That's less sure if the rest of the
   survey is itself close to `max_condition`.
 - That the ordering makes rows short, and that `add_tunnel` tries a renumbering when NOTES.md says.
-- That `add_tunnels` counts as one try.
+- That `add_tunnels` counts as one try, and that slots given back don't count toward the next.
 - That the precisions are right, against the inverse of a full square, with own entries from 1e-304 to
   1e307, and on large surveys by what their differences add up to.
 - That they're refused only if something overflows, that the station named is where that began, and
   how long they take. That they reserve no second block was measured by hand.
-- That the table keeps its tunnels in the order that you first gave them.
+- That the table keeps its tunnels in the order that you first gave them, with one that's struck out and
+  added again last.
+- How long `strike_out` takes.
 - Which `Problem` the other refusals give, and their wording.
 
 ## Speed
