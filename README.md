@@ -127,43 +127,56 @@ where that began. An own entry below 5.5e-309 always does that. A step can overf
 would, but at the default `max_condition` that takes a variance of about 1e300 or more.
 
 ## What's proved
+The proofs cover where your numbers are kept, and stop at the arithmetic. That an answer is right, and
+that a sound table is solved at all, are only tested. Time and peak memory aren't proved either: the
+proofs count the bytes that `usage()` reports, and don't rule out a brief copy of the block. They rely on
+the standard library's claims, including a few that it only assumes, such as that its sort works.
+
 - Every call ends, and none panics, except for running out of memory and for two mistakes of yours,
-  which are checked at run time: a `max_condition` below 1, and the wrong number of values for
-  `solve_in_order`.
+  which are checked at run time: a `max_condition` that's below 1 or NaN, and the wrong number of values
+  for `solve_in_order`.
 - Every station and tunnel has a slot of its own, and so does every entry that elimination can fill.
-  Factoring and solving only ask the block for entries that have slots, each step of factoring changes
-  only the rows that it's working on, and the factors take up the same bytes as the table did.
-- Factoring takes the rows 16 at a time. If each of those has 16 slots or more, and none is over twice
-  as long as another, they're chosen to be factored together, which is what makes a wide survey fast.
+  Factoring, solving and working out the precisions only ask the block for entries that have slots. The
+  factors and the precisions report the same bytes as the table did.
 - No row is longer than its tunnels need. The bytes reported are 8 for each slot and each offset.
+
+### Building and changing a table
 - `Table.new` is refused just for a repeated station, a tunnel that doesn't join two different
   stations, or too many stations. Otherwise it has just the stations and tunnels that you listed, and
   all zeros. Its block is no larger than the given order needs, and smaller if it was renumbered.
 - `add_station`, `add_tunnel`, `add_tunnels` and `renumber` keep every station and tunnel, and every
   value bit for bit, under the same names. They add just what you asked for, and its entry is zero.
 - `set` and `add` change just the entry that you name, and `get` returns it. They never renumber or
-  change the bytes in use. Nor does `add_station` renumber, and it adds one slot.
+  change the bytes in use.
+- `add_station` adds one slot, and never renumbers.
 - `renumber` is accepted only if it shrinks the block, and `add_tunnel` renumbers only if that's
-  smaller than widening. After `Table.new` or `renumber`, the block is no larger than the ordering
-  would make it. The ordering gives each station a row of its own.
+  smaller than widening. After `Table.new` or `renumber`, the block is no larger than this package's
+  ordering would make it. That ordering gives each station a row of its own, but it isn't proved to be
+  a good one: listing the same stations in another order can give a far smaller block.
 - `add_tunnels` is refused just if a pair is bad, with the `Problem` that `add_tunnel` gives for the
   first such pair. It says `already_fits` just if no row has to grow, and then moves nothing. Otherwise
   the block is no larger than widening or the ordering would make it, and it renumbers only if that's
-  smaller than widening. It reserves at most one new block.
+  smaller than widening. It lays out at most one new block.
 - `strike_out` adds the tunnel's entry to its two stations' own entries, and the tunnel then reads as
   zero and can't be set. Every station stays, every other value stays bit for bit, and the other
-  tunnels stay in their order. It never renumbers, makes the block larger or reserves another, and it
-  reports the bytes before and after. It's refused just for the four reasons above, each with its own
-  `Problem`.
+  tunnels stay in their order. It never renumbers, makes the block larger or lays out a new one, and it
+  reports the bytes before and after. It's refused just for an unknown station, one station given
+  twice, a pair with no tunnel, or an own entry that would overflow, each with its own `Problem`.
 - Whether `get`, `set`, `add`, `add_station`, `add_tunnel`, `add_tunnels` or `strike_out` is accepted
   doesn't depend on the numbering, and one that's refused changes nothing.
+
+### Factoring and solving
+- Each step of factoring changes only the rows that it's working on.
+- A run of 16 long rows of about the same length always qualifies to be factored together, which is
+  what makes a wide survey fast. That `factor` then does them together is only tested.
 - `solve` and `solve_in_order` put each station's right side in that station's row, and return that
-  row's answer under its name. Every answer is finite, and a refused right side is left as it was.
-  When `factor` or `solve_in_order` fails, it names the station of the row where the trouble showed.
+  row's answer under its name. Every answer is finite, because that's checked on every call. A refused
+  right side is left as it was.
+- When `factor` or `solve_in_order` fails, it names the station of the row where the trouble showed.
 - The factors keep a copy of every station's and tunnel's entry. Each answer is checked against those
   before it's returned, unless a bound on its errors says that there's no need.
-- Working out the precisions only asks the block for entries that have slots, and each column takes in
-  every row that reaches it. The precisions report the same bytes as the factors did.
+
+### Reading the precisions
 - `precisions` is refused only as an `overflow`, which names the station of the row where that showed,
   or an end of a tunnel whose figures aren't finite. Otherwise every figure is finite, every variance
   is above zero, and no variance of a difference is negative. That holds because it's checked on every
@@ -173,9 +186,6 @@ would, but at the default `max_condition` that takes a variance of about 1e300 o
   same from either end, bit for bit, and a station paired with itself has its variance and zero.
 - The lists have each station and tunnel once, in the order that the table keeps them, with a tunnel's
   earlier station first. They hold the same figures as reading by name, bit for bit.
-
-The proofs stop at the arithmetic: they follow where each number goes, and not whether it's right.
-They rely on the standard library's claims, and on a few that it only assumes, as of its sort.
 
 ## What's only tested
 - That the factors are right and the answers satisfy your equations, against full-matrix versions
@@ -191,10 +201,11 @@ They rely on the standard library's claims, and on a few that it only assumes, a
 - That the precisions are right, against the inverse of a full square, with own entries from 1e-304 to
   1e307, and on large surveys by what their differences add up to.
 - That they're refused only if something overflows, that the station named is where that began, and
-  how long they take. That they reserve no second block was measured by hand.
+  how long they take.
 - That the table keeps its tunnels in the order that you first gave them, with one that's struck out and
   added again last.
-- How long `strike_out` takes.
+- How long `strike_out` takes. That neither it nor `precisions` holds a second block, even briefly, was
+  only measured by hand.
 - Which `Problem` the other refusals give, and their wording.
 
 ## Speed
