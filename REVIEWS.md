@@ -1,5 +1,80 @@
 # Reviews
 
+## 2027-01-09, a second review, of 31d0e48
+It looked where the review below didn't. Two more bugs were seen, and there are three more gaps for the
+owner to decide. The program wasn't changed, so that review's bugs and gaps are still open too.
+
+### Bug 3. A program that imports the package and calls `precisions` can't be released
+**Input.** Make a program with `stet new app tool`, and delete its sample files. In it, run
+`stet add DIR survey/skyline`, put README.md's example in src/main.stet, and run `stet release`.
+
+**Right answer.** The release is built. SPEC.md asks for a package that other programs import, and
+these are README.md's own steps and example.
+
+**What it did.** It built no release, and ended with this:
+
+```
+release: FAILED: 3 claims aren't proved (deps/survey.skyline/inverse.stet:86,
+deps/survey.skyline/precisions.stet:165, deps/survey.skyline/shape.stet:101).
+```
+
+demo/main.stet fails in the same way as a program of its own, and so does `stet prove --thorough` there.
+Running `stet prove deps` first passes, but doesn't help. Without its two lines on precisions, the
+example is released. `stet run` and `stet build` work, and so does `stet release` in the package's own
+folder, so nothing in this repository shows the failure.
+
+### Bug 4. Digging at a single face can take quadratic time
+**Input.** Make a table of one drift, S0 to S99999, with a tunnel from each station to the next, but
+list S1 before S0. Then dig a grid 20 wide and 5,000 long, from S99999, a line at a time. For each new
+station, call `add_station`, and then `add_tunnel` to the one before it in its line and to the one
+beside it in the line before.
+
+**Right answer.** About 0.1 s, which is what the same digging takes with S0 listed first. Every tunnel
+is among the newest 21 stations, and README.md says that such a tunnel is cheap, and that most in a long
+run are widened for without a try. NOTES.md limits the tries so that digging at a single face won't take
+quadratic time.
+
+**What it did.** It took two minutes, and renumbered the whole table for one new station in seven.
+
+| Drift and grid | S1 listed first | Renumberings | S0 listed first | Renumberings |
+|-:|-:|-:|-:|-:|
+| 25,000 each | 7 s | 3,527 | 0.02 s | 3 |
+| 50,000 each | 27 s | 7,003 | 0.04 s | 3 |
+| 100,000 each | 123 s | 13,963 | 0.09 s | 3 |
+
+It doesn't need an odd list. With the drift listed in order, and the grid dug from S25000, it takes 83 s
+and 11,087 renumberings. A face only 3 wide does it too. One call of `add_tunnels` takes 0.08 s.
+
+### Gaps for the owner to decide
+4. **The default `max_condition` lets heights be centimeters out, with no strike at all** (see gap 1).
+   With `add`, fix Portal with a weight of 1, and enter the level legs Portal-Adit of 0.3 and Adit-Sump
+   of 1e12. With 412 for Portal, Sump is 411.883 and Portal itself is 411.973. A level drift of
+   1,000,000 stations, fixed the same way, with weights of 100/120 and 100/80 by turns, is up to 24 mm
+   out. README.md promises only that an answer isn't mostly error. Should it say how many digits can go?
+5. **An unknown that underflows can make another one wrong.** The own entries of Light and Heavy are 1
+   and 1e200, and their tunnel is -9e99. Solve with 1e-250 for Light. It's 5.26e-250, which is right, if
+   Heavy is listed first, but 1e-250 if Light is, with no warning. Heavy's unknown is 4.7e-350, and
+   README.md says that such a one is zero, but not that its neighbors suffer. NOTES.md lets a numbering
+   change an answer only by rounding. No real survey is this small. Refuse it, or add it to the limits?
+6. **One base station can make a long, narrow survey 23 times larger** (see bug 2 and gap 3). Give a
+   grid 20 wide and 5,000 long a tunnel from Base to every 100th station. That takes 18 MB with Base
+   listed last, and 417 MB with it first, and `renumber()` returns false. README.md warns of surveys that
+   keep forking. Should it also say to list a much-sighted station last?
+
+### What else was tried, and held
+All of it went through a separate program that added the package with `stet add`, and isn't committed.
+- 21,800 tables of 3 to 50 stations, with both signs and own entries from about 1e-300 to 1e300, against
+  90-digit arithmetic. Each had four right sides, some with values below 1e-308. Every equation held to
+  within rounding, if an unknown's underflow counts as that (gap 5), and every precision was right.
+  None gave `too_far_apart`. Two solves were refused for a step that overflowed, as README.md allows.
+- 5,900 plane networks of distances, with an east and a north for each of up to 2,000 points. Every
+  sound one gave back its known answer. Every one that could rotate, or had a hinge or a point on one
+  distance, was refused, even where `add` had taken the second distance out. None named a sound point.
+- Times where values fade to below 1e-308: grids 300 wide with every station tied down, rings, stiff
+  beams, and many planned tunnels left at zero. `factor` slowed by up to five times, and `precisions`
+  stayed within NOTES.md's limit.
+- The variance of the difference of a leg up to 1e12 times heavier than its tie kept about four digits.
+
 ## 2027-01-09, of e45392a
 Two bugs were seen, and there are three gaps for the owner to decide. The program wasn't changed.
 
