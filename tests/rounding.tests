@@ -2,6 +2,7 @@
 
 import random
 import skyline { Table }
+import ./helpers { each_order, table_of }
 
 // A negative weight takes a leg out again.
 fn add_leg(edit table: Table, a: Str, b: Str, weight: F64) {
@@ -47,6 +48,49 @@ test "a survey with no fixed station is refused however often its legs are measu
   }
 
   expect table.factor() fails :not_positive_definite(_)
+}
+
+// Portal is fixed with a weight of 1, and its only leg has been taken out.
+fn set_and_cut_off() -> Table {
+  var table = table_of(each_order(["Portal", "Adit", "Sump"]), [
+    ("Portal", "Portal", 1001.0),
+    ("Adit", "Adit", 1000.1),
+    ("Sump", "Sump", 0.1),
+    ("Portal", "Adit", -1000.0),
+    ("Adit", "Sump", -0.1),
+  ])
+
+  add_leg(edit table, "Portal", "Adit", -1000.0)
+  table
+}
+
+test "a survey that was set is adrift once its only leg to a fixed station is taken out" {
+  var table = set_and_cut_off()
+  if each(false, true) { _ = table.strike_out("Portal", "Adit") }
+  expect table.factor() fails :not_positive_definite("Adit" | "Sump")
+}
+
+test "a leg that was set and taken out can be measured again" {
+  var table = set_and_cut_off()
+  add_leg(edit table, "Portal", "Adit", 2.0)
+  for _, height in table.factor().solve(Map.of_pairs([("Portal", 412.0)])) {
+    expect height.is_near(412.0, 1e-6)
+  }
+}
+
+test "a station that was set is adrift once its legs are taken out" {
+  (first, second) = (F64(0.1), F64(0.2))
+  var table = table_of(each_order(["Portal", "Adit", "Sump"]), [
+    ("Portal", "Portal", 1.1),
+    ("Adit", "Adit", first + second),
+    ("Sump", "Sump", 1.2),
+    ("Portal", "Adit", -first),
+    ("Adit", "Sump", -second),
+  ])
+
+  add_leg(edit table, "Portal", "Adit", -first)
+  add_leg(edit table, "Adit", "Sump", -second)
+  expect table.factor() fails :not_positive_definite("Adit")
 }
 
 // A leg that was measured some number of times. If a and b are the same, it fixes that station.
