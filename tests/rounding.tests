@@ -1,5 +1,6 @@
 // Rounding can make a survey that's adrift look as if it were tied down, and mustn't get it solved.
 
+import math
 import random
 import skyline { Table }
 import ./helpers { each_order, table_of }
@@ -264,6 +265,45 @@ test "whatever was struck out, a survey is solved just if all of it is tied down
     _ = table.strike_out("{leg.a}", "{leg.b}")
     expect_right_verdict(table, observations)
     rng.shuffle(edit observations)
+  }
+}
+
+// Sets an entry to what the observations add up to, with one rounding that the table can't see.
+fn set_to_sum(edit table: Table, a: Int, b: Int, observations: [Observation]) {
+  terms =
+    observations.filter(seen => if a == b { seen.a == a or seen.b == a } else { seen.joins(a, b) })
+  if terms.is_empty() { return }
+  sum = math.exact_sum(terms.map(seen => seen.weight))
+  table.set("{a}", "{b}", if a == b { sum } else { -sum })
+}
+
+fn Observation.joins(self, a: Int, b: Int) -> Bool { (@a, @b) == (a, b) or (@b, @a) == (a, b) }
+
+test "with any mix of setting, adding and striking, a survey is solved just if it's tied down" {
+  var rng = random.new(each(0..400)), observations = List<Observation>()
+  stations = rng.between(2, 6)
+  var table = Table.new(List.filled_by(stations, at => "{at}"), [])
+  for _ in 0..60 {
+    (a, b) = (rng.below(stations), rng.below(stations))
+    match rng.below(10) {
+      0 => for at in 0..stations { set_to_sum(edit table, at, at, observations) }
+      1 => for seen in observations { set_to_sum(edit table, seen.a, seen.b, observations) }
+      2 => set_to_sum(edit table, a, b, observations)
+      3 if a != b => {
+        _ = table.strike_out("{a}", "{b}") catch :no_tunnel(_, _) { continue }
+        observations.retain(seen => not seen.joins(a, b))
+      }
+      4..=6 if not observations.is_empty() => {
+        enter(edit table, observations.remove(rng.below(observations.size)), -1.0)
+      }
+      else => {
+        seen = Observation { ..any_observation(stations, edit rng), times: 1 }
+        enter(edit table, seen, 1.0)
+        observations.push(seen)
+      }
+    }
+
+    expect_right_verdict(table, observations)
   }
 }
 
