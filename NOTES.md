@@ -22,6 +22,8 @@ None.
     stays, bit for bit, and the other tunnels keep their order.
 12. Striking out a tunnel never renumbers or makes the block larger, and leaves no row longer than its
     tunnels need.
+13. Rounding error never passes for a tie to a fixed station, whether I take a leg out by striking it or
+    by adding its negative.
 
 ## Other rules
 - Only positive definite equations are solved. Others can need rows to be exchanged, which would fill
@@ -49,10 +51,12 @@ None.
   `not_finite` for that own entry, or if both would, for the station that I named first.
 - What `add` has rounded away from an entry counts toward `max_condition` until that entry is `set`.
   So of two tables that hold the same values, one can be refused for how it came by them.
-- Striking out a tunnel doesn't let rounding error pass for a tie to a fixed station. Each of its
-  stations takes on what was rounded away from the tunnel's entry and in adding it. The station also
-  keeps the error that its own entry was taken to have before, up to the size of what's left. Both
-  count toward `max_condition` until that own entry is `set`.
+- An entry that I `set` keeps the errors that it's allowed, however much I then take off it, until it's
+  `set` again. A tunnel's entry is allowed as many roundings as its stations' own. Each rounding counts
+  for no more than the least that has been left of the entry, so one that's emptied starts afresh.
+- When a tunnel is struck out, each of its stations takes on what was rounded away from the tunnel's
+  entry and in adding it. The station also keeps the errors that the two entries were taken to have
+  before, up to the size of what's left. Both count toward `max_condition` until that own entry is `set`.
 - A `factor` that fails has still used the table up, and a `precisions` that fails, the factors.
 - If every station's variance is in range and a tunnel's variance of the difference overflows, the
   refusal names that tunnel's station with the larger variance, or in a tie the one that I gave earlier.

@@ -74,7 +74,10 @@ terms or of the largest unknown. The limits are these, and each refusal names a 
 Build entries up with `add`, which keeps track of what it rounds away, so that `factor` can tell a
 weak tie from an error. You can take a leg out again by adding its negative, or with its tunnel by
 `strike_out`. A value that you `set` is taken to have no more than one rounding error for its station
-and each tunnel there.
+and each tunnel there, and to keep those errors when you take a leg off it. So if the leg was all that
+tied part of the survey down, `factor` refuses the table. After a leg some 1e13 times heavier than
+what's left, or less in a survey that's only weakly held, it can refuse a sound table too. Then `set`
+the two own entries afresh, and the tunnel's if it's still there.
 
 During a long run of new tunnels, most are widened for without a try at renumbering (NOTES.md has the
 rule), so call `renumber()` afterward. A renumbering briefly holds both the old block and the new.
@@ -102,10 +105,8 @@ which is about 3 ms for 100,000 stations in a grid 20 wide.
 It's refused as `unknown_station` (of two, the first), `tunnel_to_itself` or `no_tunnel`, or as
 `not_finite` if an own entry would overflow.
 
-If the leg was all that tied part of the survey down, `factor` refuses the table. So that rounding
-can't pass for a tie, both own entries are taken to keep the errors that they had while the leg was in
-them. After a leg some 1e13 times heavier than what's left, or less in a survey that's only weakly
-held, a sound table can be refused too. Then `set` those two own entries afresh.
+So that rounding can't pass for a tie, both own entries are taken to keep the errors that they had
+while the leg was in them, even if you built them by adding.
 
 ## Precisions
 They're entries of the inverse, with no further scaling. Two stations that no tunnel joins are refused
@@ -192,8 +193,8 @@ the standard library's claims, including a few that it only assumes, such as tha
   and on large surveys with known heights. That includes entries and right sides from the whole range
   of an F64, and so the arithmetic of the check and of the bound that spares it.
 - That singular tables are refused and sound ones aren't, and where `max_condition` draws the line.
-  This is an estimate, from one or two trial solutions and a tally of what `add` rounded away and
-  `strike_out` left behind.
+  This is an estimate, from one or two trial solutions and a tally of what `add` rounded away, and of
+  the errors that stay behind when a leg is taken out.
 - That the row where trouble shows is one that's at fault. That's less sure if the rest of the
   survey is itself close to `max_condition`.
 - That the ordering makes rows short, and that `add_tunnel` tries a renumbering when NOTES.md says.

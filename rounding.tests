@@ -16,7 +16,7 @@ test "a station has a rounding for itself and each tunnel, unless adding has los
   losses.note_sum(:station(2), 1e6, F64.epsilon())
   expect losses.roundings(diagonals, links) == [10.0, 12.0, 2.0]
 
-  losses.note_set(:tunnel(0))
+  losses.note_set(:tunnel(0), -1.0)
   expect losses.roundings(diagonals, links) == [2.0, 3.0, 2.0]
 }
 
@@ -31,15 +31,51 @@ test "a tunnel that's removed leaves its loss to its stations, and the others ke
   for at in 0..3 { losses.note_sum(:tunnel(at), 1e20, F64(at + 1)) }
   losses.note_sum(:station(1), 1e20, -1.0)
   losses.remove_tunnel(0, Link { a: 1, b: 3 })
-  expect losses.by_station == [0.0, 0.0, 0.0, 1.0] and losses.by_tunnel == [2.0, 3.0]
+  expect losses.by_station.map(tally => tally.lost) == [0.0, 0.0, 0.0, 1.0]
+  expect losses.by_tunnel.map(tally => tally.lost) == [2.0, 3.0]
+}
+
+// Strikes out a tunnel at the only station.
+fn strike(edit losses: Losses, tunnels: Size, own: F64, value: F64, set_to: F64 = 0.0) {
+  losses.add_tunnel()
+  losses.note_set(:tunnel(0), set_to)
+  losses.note_strike(0, 0, tunnels, own, value)
+  losses.remove_tunnel(0, Link { a: 0, b: 0 })
 }
 
 test "a station keeps the error that it was taken to have before a strike, until it's set" {
   var losses = Losses.new(1, 0)
-  losses.note_strike(0, 2, 1000.0, -990.0)
+  strike(edit losses, 2, 1000.0, -990.0)
   expect losses.roundings([10.0], []) == [300.0]
-  losses.note_strike(0, 1, 10.0, -6.0)
+  strike(edit losses, 1, 10.0, -6.0)
   expect losses.roundings([4.0], []) == [750.0]
-  losses.note_set(:station(0))
+  losses.note_set(:station(0), 4.0)
   expect losses.roundings([4.0], []) == [1.0]
+}
+
+test "an entry keeps the errors of the value that it was set to, until it's set again" {
+  links = [Link { a: 0, b: 1 }]
+  var losses = Losses.new(2, 1)
+  losses.note_set(:station(0), 1000.0)
+  losses.note_sum(:station(0), 1000.0, -996.0)
+  expect losses.roundings([4.0, 16.0], links) == [500.0, 2.0]
+
+  // A tunnel's are measured against both of its ends, and count for both.
+  losses.note_set(:tunnel(0), -800.0)
+  losses.note_sum(:tunnel(0), -800.0, 799.0)
+  expect losses.roundings([4.0, 16.0], links) == [500.0, 200.0]
+
+  losses.note_set(:station(0), 4.0)
+  losses.note_set(:tunnel(0), -1.0)
+  expect losses.roundings([4.0, 16.0], links) == [2.0, 2.0]
+}
+
+test "the errors of a value that was set outlast a strike, and those of tunnels add up" {
+  var losses = Losses.new(1, 0)
+  losses.note_set(:station(0), 1000.0)
+  losses.note_sum(:station(0), 1000.0, -990.0)
+  strike(edit losses, 2, 10.0, 0.0)
+  expect losses.roundings([10.0], []) == [300.0]
+  for _ in 0..2 { strike(edit losses, 1, 10.0, 0.0, set_to: -500.0) }
+  expect losses.roundings([10.0], []) == [400.0]
 }

@@ -213,7 +213,7 @@ pub fn Table.set(edit self, a: Str, b: Str, value: F64) fails Problem {
   (entry, row, column) = @writable_entry(a, b)
   if not value.is_finite() { fail :not_finite(a, b) }
   @block.set(row, column, value)
-  @losses.note_set(entry)
+  @losses.note_set(entry, value)
 }
 
 // Adds to the entry that `set` would set.
@@ -552,15 +552,15 @@ pub fn Table.strike_out(edit self, a: Str, b: Str) -> Shrinkage fails Problem {
   if not (@get(b, b) + value).is_finite() { fail :not_finite(b, b) }
 
   before = @usage()
-  @take_on(link.a, value)
-  @take_on(link.b, value)
+  @take_on(link.a, at, value)
+  @take_on(link.b, at, value)
   @remove(link, at)
   Shrinkage { before, after: @usage() }
 }
 
 // Adds the entry of a tunnel that's being struck out to the own entry of one of its stations.
-fn Table.take_on(edit self, id: u32, value: F64) {
-  proved require id < @names.size
+fn Table.take_on(edit self, id: u32, at: Size, value: F64) {
+  proved require id < @names.size, at < @tunnels.size
 
   claim identical(@names, old @names) and identical(@tunnels, old @tunnels)
   claim @row_of == old @row_of and identical(@block.shape, (old @block).shape)
@@ -574,7 +574,7 @@ fn Table.take_on(edit self, id: u32, value: F64) {
   row = @row_of[id]
   own = @block.get(row, row)
   @block.set(row, row, own + value)
-  @losses.note_strike(id, @tunnels.count(link => link.a == id or link.b == id), own, value)
+  @losses.note_strike(at, id, @tunnels.count(link => link.a == id or link.b == id), own, value)
 }
 
 // Takes a link out of the tunnels, where it's at position `at`, and shortens its row if it can.
@@ -685,8 +685,8 @@ fn renumber_below(
 //
 // A table counts as singular if its rounding errors are seen to be magnified to more than
 // max_condition times the size of one. Those are one for each station and each end of a tunnel, or
-// what `add` has rounded away or `strike_out` has left behind, where that's more. An F64 has about
-// 16 digits, so beyond the default, an answer could be mostly error.
+// what `add` has rounded away, or a leg that was taken out has left behind, where that's more. An
+// F64 has about 16 digits, so beyond the default, an answer could be mostly error.
 pub fn Table.factor(take self, max_condition: F64 = 1e14) -> Factors fails Problem {
   require max_condition >= 1.0
 

@@ -241,8 +241,9 @@ test "own entries that a heavy leg left in doubt can be set afresh" {
 }
 
 test "a leg that leaves nothing behind can be measured again, however heavy it was" {
-  var table = summed_table(2, [once(0, 1, each(1.0, 1e20, 1e308))])
-  _ = table.strike_out("0", "1")
+  heavy = once(0, 1, each(1.0, 1e20, 1e308))
+  var table = summed_table(2, [heavy])
+  if each(false, true) { enter(edit table, heavy, -1.0) } else { _ = table.strike_out("0", "1") }
   observations = [once(0, 0, 1.0), once(0, 1, 0.3)]
   for seen in observations { enter(edit table, seen, 1.0) }
   expect_right_verdict(table, observations)
