@@ -94,6 +94,19 @@ test "a station that was set is adrift once its legs are taken out" {
   expect table.factor() fails :not_positive_definite("Adit")
 }
 
+test "a station whose own entry is mere error is named, and not a sound one that it spoils" {
+  (first, second) = (F64(0.1), F64(0.2))
+  var table = table_of(each_order(["Portal", "Adit"]), [
+    ("Portal", "Portal", 1.0 + first + second),
+    ("Adit", "Adit", first + second),
+    ("Portal", "Adit", -first - second),
+  ])
+
+  for slip in [1e9, -1e9] { table.add("Portal", "Adit", slip) }
+  for weight in [first, second] { add_leg(edit table, "Portal", "Adit", -weight) }
+  expect table.factor() fails :not_positive_definite("Adit")
+}
+
 // A leg that was measured some number of times. If a and b are the same, it fixes that station.
 data Observation { a: Int, b: Int, weight: F64, times: Int }
 
