@@ -293,31 +293,52 @@ fn set_to_sum(edit table: Table, a: Int, b: Int, observations: [Observation]) {
 
 fn Observation.joins(self, a: Int, b: Int) -> Bool { (@a, @b) == (a, b) or (@b, @a) == (a, b) }
 
+// Sets, adds, takes out or strikes out something. Each new weight is raised to the power `spread`.
+fn change_anything(
+  edit table: Table,
+  edit observations: List<Observation>,
+  spread: F64,
+  edit rng: random.Rng,
+) {
+  stations = table.stations().size
+  (a, b) = (rng.below(stations), rng.below(stations))
+  match rng.below(10) {
+    0 => for at in 0..stations { set_to_sum(edit table, at, at, observations) }
+    1 => for seen in observations { set_to_sum(edit table, seen.a, seen.b, observations) }
+    2 => set_to_sum(edit table, a, b, observations)
+    3 if a != b => {
+      _ = table.strike_out("{a}", "{b}") catch :no_tunnel(_, _) { return }
+      observations.retain(seen => not seen.joins(a, b))
+    }
+    4..=6 if not observations.is_empty() => {
+      enter(edit table, observations.remove(rng.below(observations.size)), -1.0)
+    }
+    else => {
+      drawn = any_observation(stations, edit rng)
+      seen = Observation { ..drawn, weight: drawn.weight.pow(spread), times: 1 }
+      enter(edit table, seen, 1.0)
+      observations.push(seen)
+    }
+  }
+}
+
 test "with any mix of setting, adding and striking, a survey is solved just if it's tied down" {
+  var rng = random.new(each(0..400)), observations = List<Observation>()
+  var table = Table.new(List.filled_by(rng.between(2, 6), at => "{at}"), [])
+  for _ in 0..60 {
+    change_anything(edit table, edit observations, 1.0, edit rng)
+    expect_right_verdict(table, observations)
+  }
+}
+
+// With weights this far apart, a survey that's tied down can be beyond max_condition.
+test "a station that's adrift is the one named, even with weights up to 1e10 apart" {
   var rng = random.new(each(0..400)), observations = List<Observation>()
   stations = rng.between(2, 6)
   var table = Table.new(List.filled_by(stations, at => "{at}"), [])
   for _ in 0..60 {
-    (a, b) = (rng.below(stations), rng.below(stations))
-    match rng.below(10) {
-      0 => for at in 0..stations { set_to_sum(edit table, at, at, observations) }
-      1 => for seen in observations { set_to_sum(edit table, seen.a, seen.b, observations) }
-      2 => set_to_sum(edit table, a, b, observations)
-      3 if a != b => {
-        _ = table.strike_out("{a}", "{b}") catch :no_tunnel(_, _) { continue }
-        observations.retain(seen => not seen.joins(a, b))
-      }
-      4..=6 if not observations.is_empty() => {
-        enter(edit table, observations.remove(rng.below(observations.size)), -1.0)
-      }
-      else => {
-        seen = Observation { ..any_observation(stations, edit rng), times: 1 }
-        enter(edit table, seen, 1.0)
-        observations.push(seen)
-      }
-    }
-
-    expect_right_verdict(table, observations)
+    change_anything(edit table, edit observations, 1.5, edit rng)
+    if find_tied(stations, observations).has(false) { expect_right_verdict(table, observations) }
   }
 }
 
