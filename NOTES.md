@@ -57,6 +57,8 @@ None.
 - When a tunnel is struck out, each of its stations takes on what was rounded away from the tunnel's
   entry and in adding it. The station also keeps the errors that the two entries were taken to have
   before, up to the size of what's left. Both count toward `max_condition` until that own entry is `set`.
+- If `factor` refuses a table in which an own entry is above zero but could be mostly rounding error, it
+  names such a station.
 - A `factor` that fails has still used the table up, and a `precisions` that fails, the factors.
 - If every station's variance is in range and a tunnel's variance of the difference overflows, the
   refusal names that tunnel's station with the larger variance, or in a tie the one that I gave earlier.

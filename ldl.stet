@@ -25,13 +25,37 @@ pub fn factor(shape: Shape, edit values: [F64], roundings: [F64], max_condition:
 
   scales = List.filled_by(shape.rows(), row => pivot_of(shape, values, row).sqrt())
   eliminate(shape, edit values) catch breakdown {
+    check_diagonals(scales, roundings)
+
     // An earlier pivot that's mere rounding error can spoil this one, and is then the one to name.
     moved = List.filled_by(breakdown.row, row => scales[row] / pivot_of(shape, values, row))
     check_magnification(moved, scales[..breakdown.row], max_condition)
     fail breakdown
   }
 
-  check_condition(shape, values, scales, roundings, max_condition)
+  check_condition(shape, values, scales, roundings, max_condition) catch breakdown {
+    check_diagonals(scales, roundings)
+    fail breakdown
+  }
+}
+
+// Fails at a row whose diagonal is above zero but could be mostly error. Such a row can spoil sound
+// ones, and is then the one to name. An error off the diagonal counts for two rows, so this takes
+// the lightest.
+fn check_diagonals(scales: [F64], roundings: [F64]) fails Breakdown {
+  require roundings.size == scales.size
+
+  claim if fails Breakdown { row } { 0 <= row < scales.size }
+
+  var worst: Int? = none, lightest = F64.infinity()
+  for row, scale in scales {
+    if 0.0 < scale < lightest and roundings[row] * F64.epsilon() > 0.5 {
+      worst = row
+      lightest = scale
+    }
+  }
+
+  if worst is some(row) { fail Breakdown { row } }
 }
 
 // Rounding often leaves a singular table with a tiny positive pivot, and no test of that pivot

@@ -99,7 +99,7 @@ fn lost_in_sum(a: F64, b: F64) -> F64 {
 }
 
 // Returns each station's error as a share of its diagonal, in units of one ordinary rounding. That
-// means nothing unless the diagonals are positive, as they are in any table that can be factored.
+// means nothing for a diagonal that isn't positive, which no table that can be factored has.
 pub fn Losses.roundings(self, diagonals: [F64], links: [Link]) -> List<F64> {
   proved require diagonals.size == @by_station.size, links.size == @by_tunnel.size
   proved require are_among(links, diagonals.size)
@@ -117,7 +117,8 @@ pub fn Losses.roundings(self, diagonals: [F64], links: [Link]) -> List<F64> {
   for at, link in links {
     for id in [link.a, link.b] { terms[id] += 1.0 }
     (tally, a, b) = (@by_tunnel[at], diagonals[link.a], diagonals[link.b])
-    if tally.lost == 0.0 and tally.set_size <= min(a, b) { continue }
+    is_ordinary = tally.lost == 0.0 and tally.set_size <= min(a, b)
+    if is_ordinary or min(a, b) <= 0.0 { continue }
     for id in [link.a, link.b] {
       lost[id] += tally.lost.abs() / a.sqrt() / b.sqrt()
       term_size[id] = max(term_size[id], tally.set_size / a.sqrt() / b.sqrt())
