@@ -1,0 +1,30 @@
+#!/bin/sh
+# Adds the package to new programs as README.md says, and fails unless each is released at the first
+# attempt. A program gets neither proofs/found/ nor this machine's cache, and its release proves the
+# package's claims afresh, so it can fail where the package's own proofs pass.
+
+set -eu
+package=$(cd "$(dirname "$0")/.." && pwd)
+work=$(mktemp -d)
+trap 'rm -rf "$work"' EXIT
+cd "$work"
+
+# Releases standard input as the program $1, and leaves what that prints in $1.out.
+release() (
+  export STET_CACHE="$work/$1.cache"
+  stet new "$1" tool empty > /dev/null
+  cd "$1"
+  sed 's|^import skyline|import survey/skyline|' > src/main.stet
+  stet add "$package" survey/skyline
+  stet release -o out/program
+  out/program > "../$1.out"
+)
+
+awk '/^```/ { is_code = /stet/; next } is_code' "$package/README.md" > example.stet
+release example < example.stet
+sed -n 's|.*Console.print.*  // ||p' example.stet | diff - example.out
+
+release demo < "$package/demo/main.stet"
+(cd "$package" && stet run demo/main.stet) | diff - demo.out
+
+echo "Every program was released."
