@@ -20,6 +20,15 @@ release() (
   out/program > "../$1.out"
 )
 
+calls=$(cd "$package" && sed -n 's/^pub fn \([A-Za-z]*\.\)*\([a-z_]*\)(.*/\2/p' skyline.stet precisions.stet)
+for call in $calls; do
+  if ! grep -q "\.$call(" "$package/slow/every_call.stet"; then
+    echo "every_call.stet doesn't call $call."
+    exit 1
+  fi
+done
+release every_call < "$package/slow/every_call.stet"
+
 awk '/^```/ { is_code = /stet/; next } is_code' "$package/README.md" > example.stet
 release example < example.stet
 sed -n 's|.*Console.print.*  // ||p' example.stet | diff - example.out
