@@ -30,7 +30,8 @@ fn main() {
 ```
 
 demo/main.stet goes further, and adjusts a small mine's heights from its leveling runs, with a
-standard deviation for each.
+standard deviation for each. It's inside the package, so it says `import skyline`, where a program of
+yours says `import survey/skyline`.
 
 | Call | What it does |
 |-|-|

@@ -86,6 +86,9 @@ inline fn add_rows_below(shape: Shape, values: [F64], edit members: [Member]) {
   claim have_same_rows(members, old members)
 
   for at in 0..members.size {
+    // The release of a program that imports the package needs this, though the package doesn't.
+    invariant have_same_rows(members, old members)
+
     row = members[at].row
     add_products(edit members[at], values[shape.slot(row, row)], edit members[at + 1..], other => {
       values[shape.slot(row, other.row)]

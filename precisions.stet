@@ -65,7 +65,12 @@ fn Factors.recover_tunnels(self) -> Set<Link> {
   claim result.keys() == @tunnels
 
   var id_in = List.filled(@row_of.size, u32(0))
-  for id, row in @row_of { id_in[row] = u32(id) }
+  for id, row in @row_of {
+    // The release of a program that imports the package needs this, though the package doesn't.
+    invariant every done in 0..id { id_in[@row_of[done]] == done }
+
+    id_in[row] = u32(id)
+  }
 
   var tunnels = Set<Link>()
   tunnels.reserve(@block.equations.couplings.size)
