@@ -89,6 +89,15 @@ block. So give `Table.new` all the tunnels that you already know of, and give la
 old block and the one that it chooses. The ordering suits long, narrow surveys, and not ones that keep
 forking: 40,000 stations in a balanced tree take 850 MB.
 
+## Base stations
+List them wherever you like. A station is *much-sighted* if it has 16 tunnels or more, and has more
+tunnels than there are stations with even half as many as it. So a few bases count, and a thousand
+setups with 30 shots each don't.
+
+Every renumbering, including that of `Table.new`, also tries those stations in the last rows, with the
+others both reordered and as you listed them, and takes the smallest. Each then costs at most one long
+row: 5,000 points that are sighted from two bases take 160 KB.
+
 ## Striking out a leg
 `table.strike_out("Sump", "Portal")` takes a tunnel out of an unsolved table, from either end. Its
 entry is added to both stations' own entries, whatever its sign, which in a leveling survey takes the
@@ -153,8 +162,9 @@ the standard library's claims, including a few that it only assumes, such as tha
 - `add_station` adds one slot, and never renumbers.
 - `renumber` is accepted only if it shrinks the block, and `add_tunnel` renumbers only if that's
   smaller than widening. After `Table.new` or `renumber`, the block is no larger than this package's
-  ordering would make it. That ordering gives each station a row of its own, but it isn't proved to be
-  a good one: listing the same stations in another order can give a far smaller block.
+  ordering would make it. That ordering gives each station a row of its own, and is never worse than
+  plain reverse Cuthill-McKee. But it isn't proved to be a good one: listing the same stations in
+  another order can give a far smaller block.
 - `add_tunnels` is refused just if a pair is bad, with the `Problem` that `add_tunnel` gives for the
   first such pair. It says `already_fits` just if no row has to grow, and then moves nothing. Otherwise
   the block is no larger than widening or the ordering would make it, and it renumbers only if that's
@@ -198,7 +208,8 @@ the standard library's claims, including a few that it only assumes, such as tha
   the errors that stay behind when a leg is taken out.
 - That the row where trouble shows is one that's at fault. That's less sure if the rest of the
   survey is itself close to `max_condition`.
-- That the ordering makes rows short, and that `add_tunnel` tries a renumbering when NOTES.md says.
+- That the ordering makes rows short, wherever a few much-sighted stations are listed, and that
+  `add_tunnel` tries a renumbering when NOTES.md says.
 - That `add_tunnels` counts as one try, and that slots given back don't count toward the next.
 - That the precisions are right, against the inverse of a full square, with own entries from 1e-304 to
   1e307, and on large surveys by what their differences add up to.

@@ -1,4 +1,5 @@
-// Reverse Cuthill-McKee ordering, which numbers linked stations close to one another.
+// Reverse Cuthill-McKee ordering, which numbers linked stations close to one another, and the rule
+// for which stations have so many links that they're better kept out of it.
 
 must not panic
 
@@ -12,9 +13,60 @@ pub fn reverse_cuthill_mckee(stations: Size, links: [Link]) -> List<u32> {
   claim result.size == stations and is_numbering(result)
   claim terminates
 
-  order = cuthill_mckee(stations, links)
-  var row_of = List.filled(stations, u32(0))
-  for position, station in order { row_of[station] = u32(stations - 1 - position) }
+  rows_from_last(cuthill_mckee(stations, links))
+}
+
+// With fewer links than this, no station is much-sighted.
+const fewest_sightings = 16
+
+// Returns whether each station is much-sighted, which is when it has more links than there are
+// stations with even half as many. A sweep through such a station lengthens a row for each of its
+// links, while numbering it last lengthens only its own. Counting its like keeps a survey with many
+// busy stations from having a long row for each.
+pub fn find_much_sighted(stations: Size, links: [Link]) -> List<Bool> {
+  proved require are_among(links, stations)
+
+  claim result.size == stations
+
+  var counts = List<Size>.filled(stations, 0)
+  for at, link in links {
+    invariant every count in counts { count <= 2 * at }
+
+    counts[link.a] += 1
+    counts[link.b] += 1
+  }
+
+  busy = counts.filter(count => 2 * count >= fewest_sightings).sorted()
+  counts.map(count => {
+    count >= fewest_sightings
+      and count > busy.size - busy.partition_point(other => 2 * other < count)
+  })
+}
+
+// Returns a numbering in the same order, except that the marked stations come after all the others.
+pub fn moved_last(row_of: [u32], is_marked: [Bool]) -> List<u32> {
+  proved require is_marked.size == row_of.size <= max_rows
+
+  claim result.size == row_of.size and is_numbering(result)
+
+  var order = List.filled_by(row_of.size, station => u32(station))
+  order.sort_by_int(
+    station => -Int(row_of[station]) - if is_marked[station] { row_of.size } else { 0 }
+  )
+  rows_from_last(order)
+}
+
+// Returns each station's row, given the stations from the last row to the first.
+fn rows_from_last(order: [u32]) -> List<u32> {
+  proved require order.size <= max_rows, is_numbering(order)
+  proved require every station in 0..order.size {
+    any each in order { each == station }
+  }
+
+  claim result.size == order.size and is_numbering(result)
+
+  var row_of = List.filled(order.size, u32(0))
+  for position, station in order { row_of[station] = u32(order.size - 1 - position) }
 
   row_of
 }

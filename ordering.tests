@@ -51,3 +51,32 @@ test "each station gets a row of its own, however the survey is split up" (pairs
 }
 
 expect reverse_cuthill_mckee(0, []).is_empty()
+
+// Gives each of the first stations this many links, to stations that have no other.
+fn much_sighted_among(counts: [Int]) -> List<Bool> {
+  var links = List<Link>()
+  for station, count in counts {
+    for _ in 0..count {
+      links.push(Link { a: u32(station), b: u32(counts.size + links.size) })
+    }
+  }
+
+  found = find_much_sighted(counts.size + links.size, links)
+  expect not found[counts.size..].has(true)
+  copy found[..counts.size]
+}
+
+test "a much-sighted station has 16 links or more" {
+  expect much_sighted_among([15, 16, 500]) == [false, true, true]
+}
+
+test "a much-sighted station has more links than there are stations with half as many" {
+  expect much_sighted_among([16] + List.filled(14, 8))[0]
+  expect not much_sighted_among([16] + List.filled(15, 8))[0]
+  expect much_sighted_among([17] + List.filled(100, 8))[0]
+  expect much_sighted_among([41] + List.filled(100, 20)) == [true] + List.filled(100, false)
+}
+
+test "stations that are moved last keep their order, and so do the others" {
+  expect moved_last([3, 1, 4, 0, 2], [false, true, false, true, false]) == [1, 4, 2, 3, 0]
+}

@@ -121,7 +121,7 @@ pub fn Table.new(stations: [Text], tunnels: [(Text, Text)]) -> Table fails Probl
 
   // Only the better layout gets a block, since the other's might not fit in memory.
   link_list = links.keys()
-  given = Layout.new(List.filled_by(names.size, id => u32(id)), link_list)
+  given = Layout.new(given_order(names.size), link_list)
   prove every other: Shape {
     if suits_given_order(other, stations, tunnels) { given.shape.slots() <= other.slots() }
   } by {
@@ -852,11 +852,36 @@ fn Layout.new(take row_of: List<u32>, links: [Link]) -> Layout {
   Layout { row_of, shape }
 }
 
+// Returns the smallest layout that this package can find. Much-sighted stations are tried in the
+// last rows, with the others both reordered and as they were given.
 fn Layout.renumbered(stations: Size, links: [Link]) -> Layout {
   require stations <= max_rows
   proved require are_among(links, stations)
 
-  Layout.new(ordering.reverse_cuthill_mckee(stations, links), links)
+  claim result.row_of.size == stations and is_layout(result.row_of, result.shape, links)
+
+  // Treating some stations as much-sighted never makes the block larger.
+  claim result.shape.slots()
+    <= Layout.new(ordering.reverse_cuthill_mckee(stations, links), links).shape.slots()
+
+  plain = Layout.new(ordering.reverse_cuthill_mckee(stations, links), links)
+  is_much_sighted = ordering.find_much_sighted(stations, links)
+  if not is_much_sighted.has(true) { return plain }
+
+  others = links.filter(link => not is_much_sighted[link.a] and not is_much_sighted[link.b])
+  reordered = ordering.moved_last(ordering.reverse_cuthill_mckee(stations, others), is_much_sighted)
+  given = ordering.moved_last(given_order(stations), is_much_sighted)
+  plain.or_smaller(Layout.new(reordered, links)).or_smaller(Layout.new(given, links))
+}
+
+fn Layout.or_smaller(take self, take other: Layout) -> Layout {
+  if other.shape.slots() < @shape.slots() { other } else { self }
+}
+
+fn given_order(stations: Size) -> List<u32> {
+  proved require stations <= max_rows
+
+  List.filled_by(stations, id => u32(id))
 }
 
 // Renumbers the stations, and returns the result only if it has fewer slots than `slots_to_beat`.
@@ -1067,7 +1092,7 @@ spec fn suits_given_order(shape: Shape, stations: [Text], tunnels: [(Text, Text)
   }
 }
 
-// Whether reverse Cuthill-McKee would give no smaller a block.
+// Whether this package's ordering would give no smaller a block.
 pub spec fn Table.is_no_larger_than_if_renumbered(self) -> Bool {
   @block.shape.slots() <= Layout.renumbered(@row_of.size, @tunnels.keys()).shape.slots()
 }
