@@ -32,7 +32,8 @@ None.
 - `add_tunnel` tries a renumbering for a distant tunnel. After 16 tries in quick succession, counting
   those of `renumber` and `add_tunnels`, it makes only one more each time the tunnels grow by an
   eighth, or even digging at a single face could take quadratic time. It always tries if widening
-  since the last try would have doubled the block.
+  since the last try would have doubled the block. If it has no tries left then, it numbers the stations
+  back from the newest, and not from a far end, so that digging on at that face stays cheap.
 - `add_tunnels` makes one try if any row has to grow, however short the tunnels and however many tries
   came before, and otherwise none. Its new tunnels earn tries back as if they'd been added one by one
   before that try. If it then widens, that counts as widening since the last try.

@@ -82,6 +82,8 @@ the two own entries afresh, and the tunnel's if it's still there.
 
 During a long run of new tunnels, most are widened for without a try at renumbering (NOTES.md has the
 rule), so call `renumber()` afterward. A renumbering briefly holds both the old block and the new.
+Digging at a single face, with each station added as you reach it, takes time roughly in proportion to
+the block, wherever the face starts.
 
 A tunnel among the newest stations is cheap, but one to an old station can cost a pass over the whole
 block. So give `Table.new` all the tunnels that you already know of, and give later runs of them to
@@ -210,6 +212,7 @@ the standard library's claims, including a few that it only assumes, such as tha
   survey is itself close to `max_condition`.
 - That the ordering makes rows short, wherever a few much-sighted stations are listed, and that
   `add_tunnel` tries a renumbering when NOTES.md says.
+- That digging at a single face seldom renumbers, and how long it takes.
 - That `add_tunnels` counts as one try, and that slots given back don't count toward the next.
 - That the precisions are right, against the inverse of a full square, with own entries from 1e-304 to
   1e307, and on large surveys by what their differences add up to.

@@ -5,15 +5,19 @@ must not panic
 
 import ./shape { Link, are_among, is_numbering, max_rows }
 
+// Which station is given the last row. A far end makes the rows shortest, but the newest station
+// leaves the face that's being dug beside the rows that new stations will get.
+pub type Root = far_end | newest
+
 // Returns a row for each station. It takes little more than linear time on a typical survey.
-pub fn reverse_cuthill_mckee(stations: Size, links: [Link]) -> List<u32> {
+pub fn reverse_cuthill_mckee(stations: Size, links: [Link], root: Root = :far_end) -> List<u32> {
   require stations <= max_rows
   proved require are_among(links, stations)
 
   claim result.size == stations and is_numbering(result)
   claim terminates
 
-  rows_from_last(cuthill_mckee(stations, links))
+  rows_from_last(cuthill_mckee(stations, links, root))
 }
 
 // With fewer links than this, no station is much-sighted.
@@ -72,7 +76,7 @@ fn rows_from_last(order: [u32]) -> List<u32> {
 }
 
 // Returns the stations in the order that the sweeps reached them.
-fn cuthill_mckee(stations: Size, links: [Link]) -> List<u32> {
+fn cuthill_mckee(stations: Size, links: [Link], root: Root) -> List<u32> {
   require stations <= max_rows
   proved require are_among(links, stations)
 
@@ -84,6 +88,7 @@ fn cuthill_mckee(stations: Size, links: [Link]) -> List<u32> {
   graph = Graph.new(stations, links)
   var search = Search { order: [], is_seen: List.filled(stations, false) }
   search.order.reserve(stations)
+  if root is :newest { search.number_newest_part(graph) }
   for station in 0..stations {
     invariant every done in 0..station { search.is_seen[done] }
 
@@ -206,6 +211,17 @@ fn Search.number_part(edit self, graph: Graph, station: u32) {
       else panic("a sweep's last level has a station")
     @forget_from(begin)
     sweep = @sweep_from(graph, far_end)
+  }
+}
+
+// Numbers the newest stations that have no links yet, and then sweeps from the newest that has.
+fn Search.number_newest_part(edit self, graph: Graph) {
+  proved require graph.stations() == @is_seen.size <= max_rows
+
+  claim @is_seen.size == old @is_seen.size
+
+  for station in reverse 0..graph.stations() {
+    if not @is_seen[station] and @sweep_from(graph, u32(station)).depth > 1 { return }
   }
 }
 

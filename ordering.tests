@@ -21,6 +21,12 @@ test "a sweep starts again from the least linked station of the last level" {
   expect reverse_cuthill_mckee(5, links) == [2, 3, 1, 0, 4]
 }
 
+test "the newest stations can be numbered last, wherever they're joined on" {
+  // 6 has no links yet, and 5 is a spur off the middle of a line.
+  links = links_of([(0, 1), (1, 2), (2, 3), (3, 4), (2, 5)])
+  expect reverse_cuthill_mckee(7, links, :newest) == [1, 3, 4, 2, 0, 5, 6]
+}
+
 test "a shuffled line of stations gets two slots a row" (seed: u16) {
   var ids = List.filled_by(50, id => u32(id)), rng = random.new(seed)
   rng.shuffle(edit ids)
@@ -46,7 +52,7 @@ test "a shuffled grid gets rows about as long as its short side" (seed: u16) {
 type Id = u32 where it < 12
 
 test "each station gets a row of its own, however the survey is split up" (pairs: List<(Id, Id)>) {
-  row_of = reverse_cuthill_mckee(12, pairs.map(((a, b)) => Link { a, b }))
+  row_of = reverse_cuthill_mckee(12, pairs.map(((a, b)) => Link { a, b }), each(Root.all))
   expect row_of.sorted() == List.filled_by(12, row => u32(row))
 }
 

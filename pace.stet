@@ -3,6 +3,11 @@
 // A try visits every tunnel. Trying for each distant one would make a long run of them quadratic,
 // and such runs are ordinary: a renumbering can put a working face far from the last row, where new
 // stations go, so that its very next tunnel is distant again.
+//
+// A few such tunnels can double the block, which forces a try even when there are none left. So
+// that try numbers the face last, or it would only lead to another.
+
+import ./ordering { Root }
 
 // A tunnel is distant if it lengthens a row by at least this share of the stations.
 const distant_share = 8
@@ -30,6 +35,11 @@ pub fn Pace.is_worth_trying(self, extra: Size, slots: Size, stations: Size) -> B
   is_distant = extra >= stations / distant_share
   would_double = @widened_by + extra >= slots - @widened_by
   would_double or (is_distant and @tries_left > 0)
+}
+
+// Where the next try for a tunnel should number the stations from.
+pub fn Pace.root(self) -> Root {
+  if @tries_left > 0 { :far_end } else { :newest }
 }
 
 // Notes a new tunnel, which has brought their number to `tunnels`.

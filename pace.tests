@@ -46,3 +46,15 @@ test "a widening that would double the block gets a try, even with none left" {
   pace.note_try(500)
   expect not pace.is_worth_trying(10, 1990, 8000)
 }
+
+test "only a try that's made with none left numbers the newest station last" {
+  var pace = Pace.new()
+  for _ in 0..16 {
+    expect pace.root() == :far_end
+    pace.note_try(800)
+  }
+
+  expect pace.root() == :newest
+  pace.note_tunnel(901)
+  expect pace.root() == :far_end
+}

@@ -13,7 +13,7 @@ must terminate
 import ./block { Block, Factored, is_linked }
 import ./equations { Unmet }
 import ./ldl { Breakdown }
-import ./ordering
+import ./ordering { Root }
 import ./pace { Pace }
 import ./rounding { Entry, Losses }
 import ./shape {
@@ -319,8 +319,9 @@ fn Table.place(edit self, link: Link) -> Decision {
 
   slots = @block.shape.slots()
   if @pace.is_worth_trying(extra, slots, @names.size) {
+    root = @pace.root()
     @pace.note_try(@tunnels.size)
-    if renumber_below(edit @block, edit @row_of, @tunnels.keys(), slots + extra) {
+    if renumber_below(edit @block, edit @row_of, @tunnels.keys(), slots + extra, root) {
       return :renumbered
     }
   }
@@ -651,6 +652,7 @@ fn renumber_below(
   edit row_of: List<u32>,
   links: [Link],
   slots_to_beat: Int,
+  root: Root = :far_end,
 ) -> Bool {
   require block.shape.rows() == row_of.size
   proved require is_numbering(row_of),
@@ -671,9 +673,9 @@ fn renumber_below(
   }
 
   claim (if result { block.shape.slots() } else { slots_to_beat })
-    <= Layout.renumbered(row_of.size, links).shape.slots()
+    <= Layout.renumbered(row_of.size, links, root).shape.slots()
 
-  layout = smaller_layout(row_of.size, links, slots_to_beat) else return false
+  layout = smaller_layout(row_of.size, links, slots_to_beat, root) else return false
   Layout { row_of: new_row_of, shape } = take layout
   block = block.reordered(shape, row_of, new_row_of, links)
   row_of = new_row_of
@@ -854,7 +856,7 @@ fn Layout.new(take row_of: List<u32>, links: [Link]) -> Layout {
 
 // Returns the smallest layout that this package can find. Much-sighted stations are tried in the
 // last rows, with the others both reordered and as they were given.
-fn Layout.renumbered(stations: Size, links: [Link]) -> Layout {
+fn Layout.renumbered(stations: Size, links: [Link], root: Root = :far_end) -> Layout {
   require stations <= max_rows
   proved require are_among(links, stations)
 
@@ -862,16 +864,17 @@ fn Layout.renumbered(stations: Size, links: [Link]) -> Layout {
 
   // Treating some stations as much-sighted never makes the block larger.
   claim result.shape.slots()
-    <= Layout.new(ordering.reverse_cuthill_mckee(stations, links), links).shape.slots()
+    <= Layout.new(ordering.reverse_cuthill_mckee(stations, links, root), links).shape.slots()
 
-  plain = Layout.new(ordering.reverse_cuthill_mckee(stations, links), links)
+  plain = Layout.new(ordering.reverse_cuthill_mckee(stations, links, root), links)
   is_much_sighted = ordering.find_much_sighted(stations, links)
   if not is_much_sighted.has(true) { return plain }
 
   others = links.filter(link => not is_much_sighted[link.a] and not is_much_sighted[link.b])
-  reordered = ordering.moved_last(ordering.reverse_cuthill_mckee(stations, others), is_much_sighted)
-  given = ordering.moved_last(given_order(stations), is_much_sighted)
-  plain.or_smaller(Layout.new(reordered, links)).or_smaller(Layout.new(given, links))
+  reordered = ordering.reverse_cuthill_mckee(stations, others, root)
+  plain
+    .or_smaller(Layout.new(ordering.moved_last(reordered, is_much_sighted), links))
+    .or_smaller(Layout.new(ordering.moved_last(given_order(stations), is_much_sighted), links))
 }
 
 fn Layout.or_smaller(take self, take other: Layout) -> Layout {
@@ -885,7 +888,12 @@ fn given_order(stations: Size) -> List<u32> {
 }
 
 // Renumbers the stations, and returns the result only if it has fewer slots than `slots_to_beat`.
-fn smaller_layout(stations: Size, links: [Link], slots_to_beat: Int) -> Layout? {
+fn smaller_layout(
+  stations: Size,
+  links: [Link],
+  slots_to_beat: Int,
+  root: Root = :far_end,
+) -> Layout? {
   require stations <= max_rows
   proved require are_among(links, stations)
 
@@ -895,7 +903,7 @@ fn smaller_layout(stations: Size, links: [Link], slots_to_beat: Int) -> Layout? 
       and is_layout(layout.row_of, layout.shape, links)
   }
 
-  layout = Layout.renumbered(stations, links)
+  layout = Layout.renumbered(stations, links, root)
   if layout.shape.slots() < slots_to_beat { layout } else { none }
 }
 
