@@ -1,12 +1,15 @@
 import system { FakeLog, FakeStdout }
 
-// The loop misses by 35 mm, which is shared among its 755 m of legs by their lengths. A station
-// that's x hundred meters along has a variance of x, and then of x (7.55 - x) / 7.55.
-test "closing the loop spreads its error over every leg" {
+fn printed() -> Text {
   var stdout = FakeStdout.new()
   code = with Console = edit stdout, Log = FakeLog.new() { main() }
   expect code == 0
-  expect stdout.out.utf8_lossy().trim_end() == """
+  stdout.out.utf8_lossy()
+}
+
+// The loop misses by 35 mm, which is shared among its 755 m of legs by their lengths.
+test "closing the loop spreads its error over every leg" {
+  expect printed().trim_end() == """
     6 stations in 144 bytes
       Adit     410.796 m, standard deviation 1.095
       Junction 402.683 m, standard deviation 1.414
@@ -24,4 +27,31 @@ test "closing the loop spreads its error over every leg" {
       Winze    370.221 m, standard deviation 1.369
       Shaft    418.511 m, standard deviation 1.213
     """
+}
+
+// A station that's x hundred meters along the legs has a variance of x, or in a loop whose length
+// is l, of x (l - x) / l. The first leg starts at the fixed station.
+test "every standard deviation is what the legs from the fixed station give" {
+  is_closed = each(false, true)
+  legs = if is_closed { first_legs + later_legs } else { first_legs }
+  length = legs.sum(leg => leg.meters) / 100.0
+  output = printed()
+  var along = 0.0
+  for leg in legs {
+    along += leg.meters / 100.0
+    expect_deviation(
+      output,
+      leg.to,
+      is_closed,
+      if is_closed { along * (length - along) / length } else { along },
+    )
+  }
+
+  expect_deviation(output, legs[0].from, is_closed, 0.0)
+}
+
+fn expect_deviation(output: Str, name: Str, is_closed: Bool, variance: F64) {
+  lines = output.lines().filter(line => line.starts_with("  {name} "))
+  line = lines[if is_closed { lines.size - 1 } else { 0 }]
+  expect line.ends_with("standard deviation {variance.abs().sqrt().to_fixed(3)}")
 }
