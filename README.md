@@ -91,6 +91,19 @@ block. So give `Table.new` all the tunnels that you already know of, and give la
 old block and the one that it chooses. The ordering suits long, narrow surveys, and not ones that keep
 forking: 40,000 stations in a balanced tree take 850 MB.
 
+## Holding a station fixed
+Add a weight some 1e12 times a leg's to the station's own entry, and that weight times its height to
+its right side, as the demo does:
+
+```text
+table.add("Portal", "Portal", 1e12)
+right_side.get_or_insert("Portal", 0.0) += 1e12 * 412.0
+```
+
+That doesn't bring the table any nearer to `max_condition`. A lighter weight is just one more
+observation. With a weight of 1, as Portal has in the example at the top, the station has a variance
+of 1, which is added to every other station's.
+
 ## Base stations
 List them wherever you like. A station is *much-sighted* if it has 16 tunnels or more, and has more
 tunnels than there are stations with even half as many as it. So a few bases count, and a thousand

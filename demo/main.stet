@@ -7,6 +7,10 @@ data Leg { from: Text, to: Text, rise: F64, meters: F64 }
 
 const portal_height = 412.0
 
+// A station that's held with weight w has a variance of 1 / w, which every other station inherits.
+// So a fixed one has to outweigh any leg by far.
+const fixed_weight = 1e12
+
 const first_legs: List<Leg> = [
   Leg { from: "Portal", to: "Adit", rise: -1.204, meters: 120.0 },
   Leg { from: "Adit", to: "Junction", rise: -8.113, meters: 80.0 },
@@ -50,8 +54,8 @@ fn main() {
   var table = Table.new(stations, first_legs.map(leg => (leg.from, leg.to)))
 
   // Legs only give differences, so one station has to be fixed.
-  table.set("Portal", "Portal", 1.0)
-  var right_side = Map<Text, F64>.of_pairs([("Portal", portal_height)])
+  table.set("Portal", "Portal", fixed_weight)
+  var right_side = Map<Text, F64>.of_pairs([("Portal", fixed_weight * portal_height)])
   for leg in first_legs { observe(edit table, edit right_side, leg) }
   Console.print("{stations.size} stations in {table.usage().bytes()} bytes")
   print_heights(copy table, right_side)
