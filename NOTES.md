@@ -67,7 +67,8 @@ None.
 - Working out the precisions of a large survey takes at most about ten times as long as factoring, plus
   about as long as making the table. If I don't ask for them, they cost no time or memory.
 - Answers and precisions can differ by rounding from one numbering to another, and so can the verdict on
-  a table that's right at `max_condition` or close to overflowing.
+  a table that's right at `max_condition` or close to overflowing. Beside an unknown that's too small
+  to be held, answers can differ by more.
 - It's a caller's mistake, and panics, to give `solve_in_order` the wrong number of values, or
   `factor` a `max_condition` below 1.
 - A table has at most 2^32 - 1 stations, and as many tunnels, beyond which it has run out of memory.

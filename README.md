@@ -68,7 +68,8 @@ terms or of the largest unknown. The limits are these, and each refusal names a 
 - If two stations' own entries are more than 1e600 times apart, or one is below 1e-308, `factor` may
   refuse a sound table as `not_positive_definite`.
 - If an answer or a step on the way to it is above 1.8e308, solving fails with `overflow`. An unknown
-  below 1e-308 has fewer digits, and one below 5e-324 is zero.
+  below 1e-308 has fewer digits, and one below 5e-324 is zero. What it lacks can spoil its neighbors
+  too, with no refusal, and by how much can depend on the numbering.
 - If an equation still doesn't hold after 64 corrections, solving fails with `too_far_apart`. Each
   correction takes about as long as solving. No table is known to need that many.
 
@@ -79,6 +80,9 @@ and each tunnel there, and to keep those errors when you take a leg off it. So i
 tied part of the survey down, `factor` refuses the table. After a leg some 1e13 times heavier than
 what's left, or less in a survey that's only weakly held, it can refuse a sound table too. Then `set`
 the two own entries afresh, and the tunnel's if it's still there.
+
+A light leg that was rounded away before you `set` a value can't be recovered. 1e17 + 1 is just 1e17,
+so taking the heavy leg off it leaves nothing, and later answers can be wrong with no refusal.
 
 During a long run of new tunnels, most are widened for without a try at renumbering (NOTES.md has the
 rule), so call `renumber()` afterward. A renumbering briefly holds both the old block and the new.
@@ -103,6 +107,25 @@ right_side.get_or_insert("Portal", 0.0) += 1e12 * 412.0
 That doesn't bring the table any nearer to `max_condition`. A lighter weight is just one more
 observation. With a weight of 1, as Portal has in the example at the top, the station has a variance
 of 1, which is added to every other station's.
+
+## How many digits an answer keeps
+An F64 has about 16 digits, and an accepted answer can lose about as many as `max_condition` has zeros. So a
+height can be out by about `max_condition` × 4e-16 of the largest height.
+
+| `max_condition` | Digits that can be lost | Error in heights of up to 1,000 m |
+|-|-:|-:|
+| 1e14, the default | 14 | up to 40 m |
+| 1e9 | 9 | under 1 mm |
+
+So to keep such heights to a millimeter, call `factor(max_condition: 1e9)`, and divide that by ten for
+heights ten times as large. It refuses a single drift of more than about 20,000 legs. There, solve for
+corrections to rough heights, since smaller unknowns allow a larger limit.
+
+Most surveys lose far less. It takes a great length, or weights that are far apart: at the default, a
+leg of weight 1e12 beside ones near 1 can put heights of 412 m out by 12 cm. Striking that leg out
+doesn't bring the digits back, since they're gone from its stations' own entries. The same limits hold,
+and you can `set` those two afresh. If you take a very heavy leg out by adding its negative, `set` its
+tunnel's entry too, or what was rounded away there can cost more digits than the table above says.
 
 ## Base stations
 List them wherever you like. A station is *much-sighted* if it has 16 tunnels or more, and has more
@@ -221,6 +244,8 @@ the standard library's claims, including a few that it only assumes, such as tha
 - That singular tables are refused and sound ones aren't, and where `max_condition` draws the line.
   This is an estimate, from one or two trial solutions and a tally of what `add` rounded away, and of
   the errors that stay behind when a leg is taken out.
+- That a `max_condition` of 1e9 keeps heights to a millimeter, and that a heavy weight holds a station
+  fixed.
 - That the row where trouble shows is one that's at fault. That's less sure if the rest of the
   survey is itself close to `max_condition`.
 - That the ordering makes rows short, wherever a few much-sighted stations are listed, and that
@@ -235,6 +260,7 @@ the standard library's claims, including a few that it only assumes, such as tha
   added again last.
 - How long `strike_out` takes. That neither it nor `precisions` holds a second block, even briefly, was
   only measured by hand.
+- That a program which adds the package can be released. slow/release.sh tries that, and takes minutes.
 - Which `Problem` the other refusals give, and their wording.
 
 ## Speed

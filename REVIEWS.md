@@ -1,4 +1,6 @@
 # Reviews
+Nothing below is still open. Bugs 1 to 4 and gaps 3 and 6 have been fixed, and the owner settled the
+other gaps as limits, which README.md gives.
 
 ## 2027-01-09, a second review, of 31d0e48
 It looked where the review below didn't. Two more bugs were seen, and there are three more gaps for the

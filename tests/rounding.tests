@@ -342,6 +342,27 @@ test "a station that's adrift is the one named, even with weights up to 1e10 apa
   }
 }
 
+// These are README.md's rules for holding a station fixed, and for keeping to a millimeter.
+test "with a max_condition of 1e9, heights are within a millimeter, whatever was struck out" {
+  var rng = random.new(each(0..20)), solved = 0
+  for _ in 0..50 {
+    var table = Table.new(List.filled_by(5, at => "{at}"), [])
+    table.add("0", "0", 1e12)
+    for a in 1..5 { add_leg(edit table, "{a}", "{a - 1}", 0.1 + rng.float()) }
+    (a, b) = ("{rng.below(2)}", "{rng.between(3, 4)}")
+    add_leg(edit table, a, b, F64(10).pow(14.0 * rng.float()))
+    if rng.chance(0.5) { _ = table.strike_out(a, b) }
+
+    factors = table.factor(max_condition: 1e9) catch :not_positive_definite(_) { continue }
+    solved += 1
+    for _, height in factors.solve(Map.of_pairs([("0", 1e12 * 1000.0)])) {
+      expect height.is_near(1000.0, 0.001)
+    }
+  }
+
+  expect solved >= 20
+}
+
 // Below about 2e-308, an F64 has fewer digits the smaller it is.
 test "a survey with no fixed station is refused even if its weights have few digits" {
   names: List<Text> = ["Portal", "Adit", "Sump", "Winze"]
