@@ -34,6 +34,7 @@ pub fn find_much_sighted(stations: Size, links: [Link]) -> List<Bool> {
 
   var counts = List<Size>.filled(stations, 0)
   for at, link in links {
+    // A link has two ends, so no count can overflow.
     invariant every count in counts { count <= 2 * at }
 
     counts[link.a] += 1
@@ -90,6 +91,7 @@ fn cuthill_mckee(stations: Size, links: [Link], root: Root) -> List<u32> {
   search.order.reserve(stations)
   if root is :newest { search.number_newest_part(graph) }
   for station in 0..stations {
+    // Every earlier station has been numbered, so by the end they all have.
     invariant every done in 0..station { search.is_seen[done] }
 
     // One pass is always enough, but this way no station's row depends on that.
