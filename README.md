@@ -56,7 +56,8 @@ yours says `import survey/skyline`.
 | `Precisions.tunnels()` | Lists each tunnel once, in the order that you first gave it, with its `a`, `b`, `covariance` and `variance_of_difference`. `a` is the station that you gave earlier. |
 
 The equations have to be positive definite, as a survey's normal equations are once every part of it
-is tied to a fixed station. Otherwise `factor` fails, and names a station where that showed. It also
+is tied to a fixed station. Others can need rows to be exchanged, which would fill entries that have no
+slot. For those, `factor` fails, and names a station where that showed. It also
 refuses a table so nearly singular that an answer could be mostly rounding error, unless you raise
 its `max_condition`. Every failure is a `Problem`.
 
@@ -72,6 +73,12 @@ terms or of the largest unknown. The limits are these, and each refusal names a 
   too, with no refusal, and by how much can depend on the numbering.
 - If an equation still doesn't hold after 64 corrections, solving fails with `too_far_apart`. Each
   correction takes about as long as solving. No table is known to need that many.
+
+Answers and precisions can differ by rounding from one numbering to another, and so can the verdict on a
+table that's right at `max_condition` or close to overflowing. An overflow is named where it began, and
+not where it would have spread to. A table has at most 2^32 - 1 stations, and as many tunnels, beyond
+which it has run out of memory. The block has no limit but the machine's memory. Precisions that you
+don't ask for cost no time or memory.
 
 Build entries up with `add`, which keeps track of what it rounds away, so that `factor` can tell a
 weak tie from an error. You can take a leg out again by adding its negative, or with its tunnel by
