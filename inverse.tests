@@ -28,13 +28,12 @@ test "an overflow is found in any lane of any band" {
   )
 
   tiny = each(0..35)
-  var factors = List.filled(shape.slots(), 0.0), found: Int? = none
+  var factors = List.filled(shape.slots(), 0.0)
   for row in 0..35 {
     factors[shape.slot(row, row)] = if row == tiny { 1e-310 } else { 1.0 }
   }
 
-  invert(shape, edit factors) catch breakdown { found = breakdown.row }
-  expect found == tiny
+  expect invert(shape, edit factors) fails Breakdown { row } and row == tiny
 }
 
 // Rows 1 and 2 move almost freely but together, and row 0 depends only on how they differ. So what

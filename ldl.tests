@@ -45,12 +45,8 @@ test "a bad pivot is found in any lane of a panel, and after the last panel" {
   row = each(0..35)
   var values = any_values(shape, edit rng)
   values[shape.slot(row, row)] = 0.0
-  var found: Int? = none
-  factor(shape, edit values, List.filled(shape.rows(), 1.0), 1e14) catch breakdown {
-    found = breakdown.row
-  }
-
-  expect found == row
+  expect factor(shape, edit values, List.filled(35, 1.0), 1e14) fails Breakdown { row: found }
+    and found == row
 }
 
 test "one long row among short ones doesn't get a panel" {

@@ -1,4 +1,5 @@
 import skyline { Decision, Growth, Table }
+import ./helpers { refusal_of }
 
 fn summary(growth: Growth) -> (Decision, Int, Int) {
   (growth.decision, growth.before.bytes(), growth.after.bytes())
@@ -32,10 +33,10 @@ test "a list is refused for its first bad pair, and none of it is added" {
     ([("Z", "Z"), ("B", "B")], :unknown_station("Z")),
   )
 
-  var tunnels: List<(Text, Text)> = [("A", "C")], refusal: skyline.Problem? = none
+  var tunnels: List<(Text, Text)> = [("A", "C")]
   for (a, b) in bad { tunnels.push((a, b)) }
-  { _ = table.add_tunnels(tunnels) } catch found { refusal = found }
-  expect refusal == problem and table.usage().bytes() == 96
+  expect refusal_of(() => { _ = table.add_tunnels(tunnels) }) == problem
+  expect table.usage().bytes() == 96
   expect table.set("A", "C", 1.0) fails :no_tunnel("A", "C")
 }
 

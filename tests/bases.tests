@@ -77,7 +77,7 @@ fn fork(names: [Text], edit tunnels: Tunnels) {
 
 type Way = declared | listed | renumbered
 
-fn bytes_of(way: Way, stations: [Text], tunnels: Tunnels) -> Int {
+fn bytes_when_built(way: Way, stations: [Text], tunnels: Tunnels) -> Int {
   var table = Table.new(stations, if way is :declared { tunnels } else { [] })
   match way {
     :declared => {}
@@ -104,6 +104,6 @@ test "wherever a few bases are listed, the table is about as small as with them 
   }
 
   if rng.chance(0.5) { rng.shuffle(edit tunnels) }
-  with_them_last = bytes_of(:declared, names + bases, tunnels)
-  expect 10 * bytes_of(each(Way.all), stations, tunnels) <= 11 * with_them_last
+  with_them_last = bytes_when_built(:declared, names + bases, tunnels)
+  expect 10 * bytes_when_built(each(Way.all), stations, tunnels) <= 11 * with_them_last
 }

@@ -3,6 +3,7 @@
 import math
 import random
 import skyline { Table }
+import ./helpers { Entry, each_order, table_of }
 
 // Solves for a Portal that's fixed at 412 with a weight of 1e300, and legs that are all level.
 fn expect_all_at_412(take table: Table) {
@@ -13,24 +14,19 @@ fn expect_all_at_412(take table: Table) {
 }
 
 test "a very light leg carries the height of a very heavy station" {
-  stations = each("Portal Adit", "Adit Portal").words().map(name => "{name}")
   weight = each(1e-30, 1e-20)
-  var table = Table.new(stations, [("Portal", "Adit")])
-  table.set("Adit", "Adit", weight)
-  table.set("Portal", "Adit", -weight)
-  expect_all_at_412(table)
+  entries: List<Entry> = [("Adit", "Adit", weight), ("Portal", "Adit", -weight)]
+  expect_all_at_412(table_of(each_order(["Portal", "Adit"]), entries))
 }
 
 test "so does a light leg that only elimination joins to the heavy station" {
-  var stations: List<Text> = ["Adit", "Portal"]
-  stations.swap(0, each(0, 1))
-  stations.insert(each(2, 1, 0), "Sump")
-  var table = Table.new(stations, [("Portal", "Adit"), ("Adit", "Sump"), ("Portal", "Sump")])
-  table.set("Adit", "Adit", 1000.0)
-  table.set("Sump", "Sump", 1e-30)
-  table.set("Portal", "Adit", -1000.0)
-  table.set("Adit", "Sump", -1e-30)
-  expect_all_at_412(table)
+  expect_all_at_412(table_of(each_order(["Portal", "Adit", "Sump"]), [
+    ("Adit", "Adit", 1000.0),
+    ("Sump", "Sump", 1e-30),
+    ("Portal", "Adit", -1000.0),
+    ("Adit", "Sump", -1e-30),
+    ("Portal", "Sump", 0.0),
+  ]))
 }
 
 // Stations "0", "1" and so on, with the whole square of their entries.
@@ -40,19 +36,15 @@ type Square = List<List<F64>>
 fn solve(square: Square, right_side: [F64], edit rng: random.Rng) -> List<F64> {
   var names = List.filled_by(square.size, at => "{at}")
   rng.shuffle(edit names)
-  var entries = List<(Text, Text, F64)>()
+  var entries = List<Entry>()
   for a, row in square {
     for b, entry in row[..=a] {
       if entry != 0.0 { entries.push(("{a}", "{b}", entry)) }
     }
   }
 
-  tunnels = entries.filter(((a, b, _)) => a != b).map(((a, b, _)) => (a, b))
-  var table = Table.new(names, tunnels)
-  for (a, b, entry) in entries { table.set(a, b, entry) }
-
   given = Map.of(List.filled_by(square.size, at => at), at => ("{at}", right_side[at]))
-  answers = table.factor().solve(given)
+  answers = table_of(names, entries).factor().solve(given)
   List.filled_by(square.size, at => answers["{at}"])
 }
 
@@ -227,11 +219,12 @@ test "a push that fades to nothing is followed all the way, and isn't refused" {
 }
 
 test "own entries more than 1e600 times apart are solved, or refused by name" {
-  var table = Table.new(each("Portal Adit", "Adit Portal").words().map(name => "{name}"), [])
-  _ = table.add_tunnel("Portal", "Adit")
-  table.set("Portal", "Portal", 1e305)
-  table.set("Adit", "Adit", 1e-315)
-  table.set("Portal", "Adit", -5e-6)
+  table = table_of(each_order(["Portal", "Adit"]), [
+    ("Portal", "Portal", 1e305),
+    ("Adit", "Adit", 1e-315),
+    ("Portal", "Adit", -5e-6),
+  ])
+
   if table.stations()[0] == "Adit" {
     expect table.factor() fails :not_positive_definite("Portal")
   } else {

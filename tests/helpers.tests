@@ -1,6 +1,6 @@
-// Builds small tables from their entries, and checks their figures.
+// Builds small tables from their entries or legs, and checks their figures and refusals.
 
-import skyline { Precisions, Table, TunnelPrecision }
+import skyline { Precisions, Problem, Table, TunnelPrecision }
 
 // An entry for a station if its two names are the same, and otherwise for a tunnel.
 pub type Entry = (Text, Text, F64)
@@ -12,11 +12,25 @@ pub fn table_of(stations: [Text], entries: [Entry]) -> Table {
   table
 }
 
+// A negative weight takes a leg out again.
+pub fn add_leg(edit table: Table, a: Str, b: Str, weight: F64) {
+  _ = table.add_tunnel(a, b)
+  table.add(a, a, weight)
+  table.add(b, b, weight)
+  table.add(a, b, -weight)
+}
+
 // Runs the test once for each order of the stations.
 pub fn each_order(stations: [Text]) -> List<Text> {
   var order = List<Text>()
   for name in stations { order.insert(each(0..=order.size), name) }
   order
+}
+
+// Returns the problem that a call is refused with, or none if it's accepted.
+pub fn refusal_of(call: fn() fails Problem) -> Problem? {
+  call() catch problem { return problem }
+  none
 }
 
 pub fn is_right(figure: F64, expected: F64) -> Bool {

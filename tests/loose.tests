@@ -62,9 +62,7 @@ fn any_survey_with_loose_part(edit rng: random.Rng) -> Table {
 }
 
 fn expect_loose_part_named(take table: Table) {
-  var refusal: skyline.Problem? = none
-  { _ = table.factor() } catch problem { refusal = problem }
-  expect refusal is some(:not_positive_definite(name)) and name.starts_with("loose")
+  expect table.factor() fails :not_positive_definite(name) and name.starts_with("loose")
 }
 
 test "a loose part is refused and named, however it hangs from a survey that's only just sound" {

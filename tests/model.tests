@@ -1,6 +1,7 @@
 // Compares a Table with a full square of numbers that's never renumbered, as a caller sees them.
 
 import skyline { Table }
+import ./helpers { refusal_of }
 
 const most = 10
 
@@ -77,10 +78,7 @@ fn Model.tunnels(self) -> List<(Station, Station)> {
   tunnels
 }
 
-fn is_accepted(call: fn() fails skyline.Problem) -> Bool {
-  call() catch _ { return false }
-  true
-}
+fn is_accepted(call: fn() fails skyline.Problem) -> Bool { refusal_of(call) is none }
 
 fn take_step(edit table: Table, edit model: Model, step: Step) {
   before = table.usage()

@@ -3,15 +3,7 @@
 import math
 import random
 import skyline { Table }
-import ./helpers { each_order, table_of }
-
-// A negative weight takes a leg out again.
-fn add_leg(edit table: Table, a: Str, b: Str, weight: F64) {
-  _ = table.add_tunnel(a, b)
-  table.add(a, a, weight)
-  table.add(b, b, weight)
-  table.add(a, b, -weight)
-}
+import ./helpers { add_leg, each_order, table_of }
 
 test "a survey is adrift again once its fixed station is released" {
   var table = Table.new(["Portal", "Adit"], [])

@@ -2,13 +2,10 @@ import random
 import sim
 import skyline { Table }
 import tasks
+import ./helpers { add_leg, refusal_of, table_of }
 
 fn pair(own: F64, shared: F64) -> Table {
-  var table = Table.new(["A", "B"], [("A", "B")])
-  table.set("A", "A", own)
-  table.set("B", "B", own)
-  table.set("A", "B", shared)
-  table
+  table_of(["A", "B"], [("A", "A", own), ("B", "B", own), ("A", "B", shared)])
 }
 
 test "answers come back under the stations' names" {
@@ -62,8 +59,7 @@ fn with_row_over_others() -> Table {
 
 // Returns the problem with solving for a right side of 1e300 at one station.
 fn refusal_of_huge(table: Table, name: Text) -> skyline.Problem? {
-  _ = table.factor().solve(Map.of_pairs([(name, 1e300)])) catch problem { return problem }
-  none
+  refusal_of(() => { _ = table.factor().solve(Map.of_pairs([(name, 1e300)])) })
 }
 
 // Zero times infinity is NaN, so an overflow would spread through a row's zeros to other stations.
@@ -154,13 +150,6 @@ test "a survey that grew at random has the answers of a full square" (size: Stat
   for a, expected in plain_solve(square) { expect (answers["{a}"] - expected).abs() < 1e-10 }
 }
 
-fn add_leg(edit table: Table, a: Str, b: Str, weight: F64) {
-  _ = table.add_tunnel(a, b)
-  table.add(a, a, weight)
-  table.add(b, b, weight)
-  table.add(a, b, -weight)
-}
-
 // Adds stations that are joined only to one another, by legs of very different weights.
 fn add_part(edit table: Table, prefix: Str, size: Int, edit rng: random.Rng) {
   for a in 0..size {
@@ -178,9 +167,7 @@ test "a part with no fixed station is refused, and named" (size: Stations, seed:
   table.add("fixed 0", "fixed 0", 1.0)
   add_part(edit table, "adrift ", size, edit rng)
 
-  var refusal: skyline.Problem? = none
-  { _ = table.factor() } catch problem { refusal = problem }
-  expect refusal is some(:not_positive_definite(name)) and name.starts_with("adrift")
+  expect table.factor() fails :not_positive_definite(name) and name.starts_with("adrift")
 
   add_leg(edit table, "adrift 0", "fixed 7", 1.0)
   expect table.factor() succeeds
@@ -213,8 +200,7 @@ fn is_drift_missed(fixed: Int, drift: [F64], edit rng: random.Rng) -> Bool {
     }
   }
 
-  _ = table.factor() catch _ { return false }
-  true
+  refusal_of(() => { _ = table.factor() }) is none
 }
 
 // One distance fixes neither a station's east nor its north, which can drift in opposite ways. The

@@ -1,7 +1,7 @@
 import skyline { Shrinkage, Table }
 import ./helpers { each_order, expect_pair, expect_tunnels, expect_variances, is_right, table_of }
 
-fn bytes_of(shrinkage: Shrinkage) -> (Int, Int) {
+fn before_and_after(shrinkage: Shrinkage) -> (Int, Int) {
   (shrinkage.before.bytes(), shrinkage.after.bytes())
 }
 
@@ -29,14 +29,14 @@ fn triangle() -> Table {
 
 test "a leg's weight comes off both of its stations, and its slot is given back" {
   var table = triangle()
-  expect bytes_of(table.strike_out("Sump", "Portal")) == (80, 72)
+  expect before_and_after(table.strike_out("Sump", "Portal")) == (80, 72)
   expect own_entries(table) == [2.0, 2.0, 1.0]
   expect_answers(table, [0.0, 0.0, 1.0], [1.0, 2.0, 3.0])
 }
 
 test "a tunnel is gone even if a longer one keeps its slot" {
   var table = triangle()
-  expect bytes_of(table.strike_out("Adit", "Sump")) == (80, 80)
+  expect before_and_after(table.strike_out("Adit", "Sump")) == (80, 80)
   expect own_entries(table) == [3.0, 1.0, 1.0] and table.get("Adit", "Sump").bits() == 0
   expect table.set("Adit", "Sump", 1.0) fails :no_tunnel("Adit", "Sump")
   expect table.strike_out("Adit", "Sump") fails :no_tunnel("Adit", "Sump")
