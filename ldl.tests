@@ -1,5 +1,6 @@
 import ./samples { Rows, any_shape, any_values, full_triangle }
 import ./shape { Link }
+import ./test/grid
 
 // The textbook's L D L', which knows nothing of skylines.
 fn plain_factor(take a: List<List<F64>>) -> List<List<F64>> {
@@ -55,19 +56,14 @@ test "one long row among short ones doesn't get a panel" {
 }
 
 // A grid that's numbered across its width, so each row after the first line has width + 1 slots.
-fn grid(width: Int, rows: Int) -> Shape {
-  var links = List<Link>()
-  for row in 0..rows {
-    if row % width > 0 { links.push(Link { a: u32(row - 1), b: u32(row) }) }
-    if row >= width { links.push(Link { a: u32(row - width), b: u32(row) }) }
-  }
-
+fn grid_shape(width: Int, rows: Int) -> Shape {
+  links = grid.tunnels(rows, width).map(((a, b)) => Link { a: u32(a), b: u32(b) })
   Shape.covering(List.filled_by(rows, row => u32(row)), links)
 }
 
 test "a wide grid's rows get panels" {
   width = each(20, 300, 5000)
-  shape = grid(width, 3 * width)
+  shape = grid_shape(width, 3 * width)
   for top in width..=shape.rows() - lanes {
     expect shape.length(top) == width + 1 and panel_left_edge(shape, top) == top - width
   }
@@ -76,7 +72,7 @@ test "a wide grid's rows get panels" {
 // A panel rounds differently from single rows, so the factors' last bits show which was used.
 test "the rows of a grid 300 wide are factored together" {
   var rng = random.new(1), panel = List<Lanes>()
-  shape = grid(300, 320)
+  shape = grid_shape(300, 320)
   var values = any_values(shape, edit rng)
   var together = copy values, singly = copy values
   factor(shape, edit values, List.filled(shape.rows(), 1.0), 1e14)

@@ -1,5 +1,6 @@
 import random
 import ./shape { Shape }
+import ./test/grid
 
 fn links_of(pairs: [(u32, u32)]) -> List<Link> { pairs.map(((a, b)) => Link { a, b }) }
 
@@ -38,12 +39,9 @@ test "a junction comes after its branches, so that only its own row is long" {
 }
 
 test "a shuffled grid gets rows about as long as its short side" (seed: u16) {
-  var ids = List.filled_by(5 * 30, id => u32(id)), rng = random.new(seed), links = List<Link>()
+  var ids = List.filled_by(5 * 30, id => u32(id)), rng = random.new(seed)
   rng.shuffle(edit ids)
-  for at, id in ids {
-    if at % 5 > 0 { links.push(Link { a: id, b: ids[at - 1] }) }
-    if at >= 5 { links.push(Link { a: id, b: ids[at - 5] }) }
-  }
+  links = grid.tunnels(ids.size, 5).map(((earlier, at)) => Link { a: ids[at], b: ids[earlier] })
 
   // The levels are diagonals of 5 stations, and a link reaches back 4 to 6 places.
   expect slots_after_ordering(ids.size, links) <= 7 * ids.size

@@ -2,6 +2,7 @@
 // leaves a large block.
 
 import skyline { Table }
+import ./grid
 
 const drift_length = 100_000
 const width = 20
@@ -17,8 +18,7 @@ fn dig_from(from: Str, stations: [Text]) {
     name = "G{at}"
     table.add_station(name)
     if at == 0 { _ = table.add_tunnel(name, from) }
-    if at % width > 0 { _ = table.add_tunnel(name, "G{at - 1}") }
-    if at >= width { _ = table.add_tunnel(name, "G{at - width}") }
+    for earlier in grid.earlier_neighbors(at, width) { _ = table.add_tunnel(name, "G{earlier}") }
     if Clock.monotonic() - start > 5s { fail SlowDigging { from } }
   }
 

@@ -4,6 +4,7 @@
 
 import random
 import skyline { Precisions, Table }
+import ./grid
 
 // Tunnels are pairs of positions in a list of stations.
 data Mine { title: Text, stations: Int, tunnels: List<(Int, Int)> }
@@ -16,13 +17,8 @@ data WrongPrecisions { title: Text }
 data SlowPrecisions { title: Text }
 
 fn room_and_pillar(width: Int, length: Int) -> Mine {
-  var tunnels = List<(Int, Int)>()
-  for at in 0..width * length {
-    if at % width > 0 { tunnels.push((at - 1, at)) }
-    if at >= width { tunnels.push((at - width, at)) }
-  }
-
-  Mine { title: "grid {width} wide", stations: width * length, tunnels }
+  stations = width * length
+  Mine { title: "grid {width} wide", stations, tunnels: grid.tunnels(stations, width) }
 }
 
 // Long drifts that branch off one another, with a crosscut now and then.

@@ -1,6 +1,7 @@
 // Times striking 100 legs out of a large grid, and fails if that's slow or leaves wrong precisions.
 
 import skyline { Table }
+import ./grid
 
 const width = 20
 const length = 5000
@@ -10,17 +11,9 @@ data WrongPrecisions { tunnels: Int, total: F64 }
 
 fn name_of(line: Int, across: Int) -> Text { "{line}/{across}" }
 
-fn grid() -> Table {
-  var names = List<Text>(), tunnels = List<(Text, Text)>()
-  for line in 0..length {
-    for across in 0..width {
-      name = name_of(line, across)
-      names.push(name)
-      if across > 0 { tunnels.push((name_of(line, across - 1), name)) }
-      if line > 0 { tunnels.push((name_of(line - 1, across), name)) }
-    }
-  }
-
+fn leveled_grid() -> Table {
+  names = List.filled_by(width * length, at => name_of(at / width, at % width))
+  tunnels = grid.named_tunnels(names, width)
   var table = Table.new(names, tunnels)
   table.set(names[0], names[0], 1.0)
   for (a, b) in tunnels {
@@ -33,7 +26,7 @@ fn grid() -> Table {
 }
 
 fn main() {
-  var table = grid()
+  var table = leveled_grid()
   start = Clock.monotonic()
   for line in 0..100 {
     _ = table.strike_out(name_of(line, width / 2 - 1), name_of(line, width / 2))

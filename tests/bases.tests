@@ -2,6 +2,7 @@
 
 import random
 import skyline { Table }
+import ../test/grid
 
 type Tunnels = List<(Text, Text)>
 
@@ -10,16 +11,6 @@ fn sightings(bases: [Text], points: [Text]) -> Tunnels {
 }
 
 fn points(count: Int) -> List<Text> { List.filled_by(count, at => "P{at}") }
-
-fn grid(names: [Text], width: Int) -> Tunnels {
-  var tunnels = Tunnels()
-  for at, name in names {
-    if at % width > 0 { tunnels.push((names[at - 1], name)) }
-    if at >= width { tunnels.push((names[at - width], name)) }
-  }
-
-  tunnels
-}
 
 test "points that are sighted from two bases take little room, wherever those are listed" {
   names = points(5000)
@@ -42,7 +33,7 @@ test "so do points that are sighted from three" {
 
 test "a base that's sighted all along a grid adds about one long row" {
   names = points(100_000)
-  tunnels = grid(names, 20) + List.filled_by(1000, at => ("Base", names[100 * at]))
+  tunnels = grid.named_tunnels(names, 20) + List.filled_by(1000, at => ("Base", names[100 * at]))
   expect Table.new(["Base"] + names, tunnels).usage().bytes() <= 20_000_000
 }
 
@@ -53,8 +44,8 @@ fn tunnels_of(plan: Plan, names: [Text]) -> Tunnels {
   var tunnels = Tunnels()
   match plan {
     :scattered => {}
-    :drift => return grid(names, 1)
-    :grid => return grid(names, 6)
+    :drift => return grid.named_tunnels(names, 1)
+    :grid => return grid.named_tunnels(names, 6)
     // Every 20th point is a setup, with a shot to each point since the setup before.
     :setups => for at in 0..names.size - 1 {
       tunnels.push((names[at], names[min((at + 1) / 20 * 20 + 19, names.size - 1)]))

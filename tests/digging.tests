@@ -2,6 +2,7 @@
 
 import random
 import skyline { Table }
+import ../test/grid
 
 const old_stations = 2000
 
@@ -46,9 +47,8 @@ test "digging at a single face seldom renumbers, wherever it starts and however 
       for next in at..at + ahead { table.add_station("G{next}") }
     }
 
-    var earlier: List<Text> = if at == 0 { [from] } else { [] }
-    if at % width > 0 { earlier.push("G{at - 1}") }
-    if at >= width { earlier.push("G{at - width}") }
+    var earlier = grid.earlier_neighbors(at, width).map(other => "G{other}")
+    if at == 0 { earlier.push(from) }
     for other in earlier {
       if table.add_tunnel("G{at}", other).decision is :renumbered { renumberings += 1 }
     }
