@@ -271,7 +271,7 @@ the standard library's claims, including a few that it only assumes, such as tha
 - Which `Problem` the other refusals give, and their wording.
 
 ## Speed
-These are from test/large_surveys.stet with the argument 1000000, on one core of a server processor,
+These are from test/large_declared.stet with the argument 1000000, on one core of a server processor,
 with the stations declared in a random order. Most of the time goes on looking up names.
 
 | Survey | Stations | Size | `new` | Filling in | `factor` | `solve` | `precisions` |

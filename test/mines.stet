@@ -1,22 +1,21 @@
-// Times large surveys, and fails if one doesn't give back the heights that it was made from, or if
-// its precisions are wrong or slow. Its optional argument is the number of stations in most of
-// them, from 1,000 up.
+// Times large surveys for the scripts here, and fails if one doesn't give back the heights that it
+// was made from, or if its precisions are wrong or slow.
 
 import random
 import skyline { Precisions, Table }
 import ./grid
 
 // Tunnels are pairs of positions in a list of stations.
-data Mine { title: Text, stations: Int, tunnels: List<(Int, Int)> }
+pub data Mine { title: Text, stations: Int, tunnels: List<(Int, Int)> }
 
-type Way = declared | dug | listed
+pub type Way = declared | dug | listed
 
-data NotAStationCount {}
-data WrongAnswer { title: Text, error: F64 }
-data WrongPrecisions { title: Text }
-data SlowPrecisions { title: Text }
+pub data NotAStationCount {}
+pub data WrongAnswer { title: Text, error: F64 }
+pub data WrongPrecisions { title: Text }
+pub data SlowPrecisions { title: Text }
 
-fn room_and_pillar(width: Int, length: Int) -> Mine {
+pub fn room_and_pillar(width: Int, length: Int) -> Mine {
   stations = width * length
   Mine { title: "grid {width} wide", stations, tunnels: grid.tunnels(stations, width) }
 }
@@ -34,7 +33,7 @@ fn drifts(stations: Int, edit rng: random.Rng) -> Mine {
 }
 
 // One very long row among short ones.
-fn hub(spokes: Int) -> Mine {
+pub fn hub(spokes: Int) -> Mine {
   Mine { title: "hub", stations: spokes + 1, tunnels: List.filled_by(spokes, at => (0, at + 1)) }
 }
 
@@ -88,7 +87,7 @@ fn are_right(precisions: Precisions, mine: Mine, names: [Text]) -> Bool {
   precisions.variance(names[0]).is_near(1.0, 1e-6) and total.is_near(F64(mine.stations - 1), 0.1)
 }
 
-fn run(mine: Mine, way: Way, edit rng: random.Rng) {
+pub fn run(mine: Mine, way: Way, edit rng: random.Rng) {
   names = List.filled_by(mine.stations, at => "S{at}")
   var sums = List.filled(mine.stations, 0.0), start = Clock.monotonic()
   var table = match way {
@@ -144,7 +143,9 @@ fn stations_from_arguments() -> Int? {
   }
 }
 
-fn main() {
+// Runs a mine of each shape. The script's optional argument is the number of stations in most of
+// them, from 1,000 up. Each way has a script of its own, since together they take over a minute.
+pub fn run_each_shape(way: Way) {
   stations = stations_from_arguments() else fail NotAStationCount {}
   var rng = random.new(1)
   mines = [
@@ -154,9 +155,5 @@ fn main() {
     drifts(stations, edit rng),
   ]
 
-  for mine in mines {
-    for way in Way.all { run(mine, way, edit rng) }
-  }
-
-  for mine in [hub(200_000), room_and_pillar(20, 50_000)] { run(mine, :declared, edit rng) }
+  for mine in mines { run(mine, way, edit rng) }
 }
