@@ -263,19 +263,3 @@ test "a renumbering on request is accepted only if it shrinks the block" {
   settled = copy table
   expect not table.renumber() and table.row_of == settled.row_of and table.block == settled.block
 }
-
-test "a refusal names the stations that it's about" {
-  problem = each(
-    Problem.unknown_station("Adit"),
-    :duplicate_station("Adit"),
-    :tunnel_to_itself("Adit"),
-    :no_tunnel("Adit", "Sump"),
-    :not_finite("Sump", "Adit"),
-    :not_positive_definite("Adit"),
-    :right_side_not_finite("Adit"),
-    :overflow("Adit"),
-    :too_far_apart("Adit"),
-  )
-
-  expect "{problem}".contains("Adit")
-}

@@ -31,6 +31,12 @@ test "so do points that are sighted from three" {
   expect Table.new(bases + names, sightings(bases, names)).usage().bytes() <= 220_000
 }
 
+test "two bases are much-sighted from 16 points on" {
+  names = points(16)
+  table = Table.new(["East", "West"] + names, sightings(["East", "West"], names))
+  expect table.usage().bytes() == 560
+}
+
 test "a base that's sighted all along a grid adds about one long row" {
   names = points(100_000)
   tunnels = grid.named_tunnels(names, 20) + List.filled_by(1000, at => ("Base", names[100 * at]))

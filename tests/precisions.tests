@@ -1,6 +1,6 @@
 import skyline { Table }
 import ./helpers {
-  Entry, each_order, expect_pair, expect_tunnels, expect_variances, is_right, table_of,
+  Entry, add_leg, each_order, expect_pair, expect_tunnels, expect_variances, is_right, table_of,
 }
 
 fn line() -> Table {
@@ -97,6 +97,23 @@ test "a tunnel that's only planned says how well its headings will meet" {
   expect_pair(precisions, "East", "West", 1.0, 6.0)
   expect_pair(precisions, "East", "Shaft", 0.0, 3.25)
   expect "{precisions.covariance("East", "Shaft")}" == "0"
+}
+
+test "a tunnel keeps its slot and its place in the list when its leg is added back out" {
+  legs = [("Portal", "Sump", 4.0), ("Portal", "Adit", 1.0), ("Adit", "Sump", 1.0)]
+  var table = Table.new(["Portal", "Adit", "Sump"], legs.map(((a, b, _)) => ("{a}", "{b}")))
+  table.add("Portal", "Portal", 1.0)
+  for (a, b, weight) in legs { add_leg(edit table, a, b, weight) }
+  add_leg(edit table, "Portal", "Sump", -4.0)
+  expect table.usage().bytes() == 80
+
+  precisions = table.factor().precisions()
+  expect_variances(precisions, [1.0, 2.0, 3.0])
+  expect_tunnels(precisions, [
+    ("Portal", "Sump", 1.0, 2.0),
+    ("Portal", "Adit", 1.0, 1.0),
+    ("Adit", "Sump", 2.0, 1.0),
+  ])
 }
 
 test "tunnels are listed once, as first given, with the earlier station first" {

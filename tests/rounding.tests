@@ -245,6 +245,37 @@ test "own entries that a heavy leg left in doubt can be set afresh" {
   expect_right_verdict(table, light)
 }
 
+test "what a heavy leg leaves behind stays with its stations through a renumbering" {
+  var table = table_of(
+    ["Portal", "Adit", "Sump"],
+    [
+      ("Portal", "Portal", 1e15 + 2.0),
+      ("Adit", "Adit", 2.0),
+      ("Sump", "Sump", 1e15 + 1.0),
+      ("Portal", "Adit", -1.0),
+      ("Adit", "Sump", -1.0),
+      ("Portal", "Sump", -1e15),
+    ],
+  )
+
+  if each(false, true) {
+    add_leg(edit table, "Portal", "Sump", -1e15)
+  } else {
+    _ = table.strike_out("Portal", "Sump")
+  }
+
+  for name in ["Stope", "Winze"] { table.add_station(name) }
+  expect table.add_tunnels([("Portal", "Stope"), ("Stope", "Winze")]).decision == :renumbered
+  for name in ["Stope", "Winze"] { table.add(name, name, 1.0) }
+  expect table.factor() fails :not_positive_definite(_)
+
+  table.set("Portal", "Portal", 2.0)
+  table.set("Sump", "Sump", 1.0)
+  heights = table.factor().solve(Map.of_pairs([("Portal", 412.0)]))
+  for name in ["Portal", "Adit", "Sump"] { expect heights[name].is_near(412.0, 1e-9) }
+  for name in ["Stope", "Winze"] { expect heights[name].is_near(0.0, 1e-9) }
+}
+
 test "a leg that leaves nothing behind can be measured again, however heavy it was" {
   heavy = once(0, 1, each(1.0, 1e20, 1e308))
   var table = summed_table(2, [heavy])
