@@ -44,3 +44,23 @@ pub fn plain_inverse(take square: List<List<F64>>) -> List<List<F64>> {
 
   square
 }
+
+// Gaussian elimination on a full square whose last column is the right side.
+pub fn plain_solve(take rows: List<List<F64>>) -> List<F64> {
+  size = rows.size
+  for pivot in 0..size {
+    for row in pivot + 1..size {
+      ratio = rows[row][pivot] / rows[pivot][pivot]
+      for column in pivot..=size { rows[row][column] -= ratio * rows[pivot][column] }
+    }
+  }
+
+  var x = List.filled(size, 0.0)
+  for row in reverse 0..size {
+    var rest = rows[row][size]
+    for column in row + 1..size { rest -= rows[row][column] * x[column] }
+    x[row] = rest / rows[row][row]
+  }
+
+  x
+}

@@ -2,6 +2,9 @@
 
 import skyline { Precisions, Problem, Table, TunnelPrecision }
 
+// How many stations a drawn survey has.
+pub type Stations = Int where 1 <= it <= 60
+
 // An entry for a station if its two names are the same, and otherwise for a tunnel.
 pub type Entry = (Text, Text, F64)
 
@@ -10,6 +13,11 @@ pub fn table_of(stations: [Text], entries: [Entry]) -> Table {
   var table = Table.new(stations, tunnels)
   for (a, b, value) in entries { table.set(a, b, value) }
   table
+}
+
+// Two stations, A and B, with the same own entry.
+pub fn pair(own: F64, shared: F64) -> Table {
+  table_of(["A", "B"], [("A", "A", own), ("B", "B", own), ("A", "B", shared)])
 }
 
 // A negative weight takes a leg out again.

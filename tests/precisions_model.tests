@@ -3,6 +3,7 @@
 import random
 import skyline { Table }
 import ../samples { plain_inverse }
+import ./helpers { Stations }
 
 // Stations "0", "1" and so on. Each tunnel is listed once, as first given, with its lower end
 // first.
@@ -95,8 +96,6 @@ fn expect_full_inverse(scales: [Int], edit rng: random.Rng) {
     }
   }
 }
-
-type Stations = Int where 1 <= it <= 60
 
 test "a survey that grew at random has a full square's precisions" (size: Stations, seed: u16) {
   var rng = random.new(seed)

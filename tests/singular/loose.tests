@@ -1,8 +1,57 @@
-// A loose station has to be found even where the survey around it is only just sound, as a very
-// long one is. A weak tie stands in for the length.
+// Unknowns are loose if they can move, each in its own direction, with no observation noticing.
+//
+// They have to be found even where the survey around them is only just sound, as a very long one
+// is. A weak tie stands in for the length.
 
 import random
 import skyline { Table }
+import ../helpers { Stations, refusal_of }
+
+// Whether a table is accepted for unknowns that can all move by `drift` with no leg noticing. Each
+// leg observes x[a] / drift[a] - x[b] / drift[b].
+fn is_drift_missed(fixed: Int, drift: [F64], edit rng: random.Rng) -> Bool {
+  var table = Table.new([], [])
+  for at in 0..fixed {
+    table.add_station("fixed {at}")
+    table.set("fixed {at}", "fixed {at}", 1.0)
+  }
+
+  for a in 0..drift.size {
+    table.add_station("{a}")
+    for _ in 0..min(a, 2) {
+      b = rng.below(a)
+      weight = F64(10).pow(rng.float() * 3.0)
+      _ = table.add_tunnel("{a}", "{b}")
+      table.add("{a}", "{a}", weight / (drift[a] * drift[a]))
+      table.add("{b}", "{b}", weight / (drift[b] * drift[b]))
+      table.add("{a}", "{b}", -weight / (drift[a] * drift[b]))
+    }
+  }
+
+  refusal_of(() => { _ = table.factor() }) is none
+}
+
+// One distance fixes neither a station's east nor its north, which can drift in opposite ways. The
+// trial's numbers go by row, so the fixed stations move those two over many of them.
+test "two unknowns with one observation are refused, whichever rows they're in" {
+  var rng = random.new(3)
+  for at in 0..2000 {
+    expect not is_drift_missed(at % 50, [0.1 + rng.float(), -0.1 - rng.float()], edit rng)
+  }
+}
+
+test "a part that can drift is refused, whichever way each unknown moves" (
+  fixed: Stations,
+  size: Stations,
+  seed: u16,
+) {
+  var rng = random.new(seed)
+  for _ in 0..20 {
+    drift =
+      List.filled_by(size, _ => (0.1 + rng.float()) * if rng.chance(0.5) { 1.0 } else { -1.0 })
+    expect not is_drift_missed(fixed, drift, edit rng)
+  }
+}
 
 // Adds an observation of a sum of unknowns, each with its coefficient, to the normal equations.
 fn observe(edit table: Table, terms: [(Text, F64)], weight: F64) {
