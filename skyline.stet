@@ -5,7 +5,7 @@
 
 pub module
 
-part precisions
+part definitions, factors, precisions
 
 must not panic
 must terminate
@@ -682,57 +682,6 @@ fn renumber_below(
   true
 }
 
-// Overwrites the block with its factors, which uses the table up. A caller that goes on using the
-// table has a copy factored instead. It fails if part of the survey isn't tied to a fixed station.
-//
-// A table counts as singular if its rounding errors are seen to be magnified to more than
-// max_condition times the size of one. Those are one for each station and each end of a tunnel, or
-// what `add` has rounded away, or a leg that was taken out has left behind, where that's more. An
-// F64 has about 16 digits, so beyond the default, an answer could be mostly error.
-pub fn Table.factor(take self, max_condition: F64 = 1e14) -> Factors fails Problem {
-  require max_condition >= 1.0
-
-  claim if succeeds {
-    result.stations() == (old self).stations() and result.usage() == (old self).usage()
-  }
-
-  claim if succeeds {
-    identical(result.names, old @names) and result.tunnels == (old @tunnels).keys()
-  }
-
-  // The factors are those of this table's block, with each station in the same row, and answers
-  // will be checked against its entries.
-  spec entries = (old @block).equations(old @row_of, (old @tunnels).keys())
-  spec errors = (old self).roundings(entries.diagonals)
-
-  claim if (old @block).factor(entries, errors, max_condition) returns factors {
-    succeeds and identical(result.block, factors) and result.row_of == old @row_of
-  }
-
-  claim if (old @block).factor(entries, errors, max_condition) fails Breakdown { row } {
-    fails :not_positive_definite(name) and is_in_row(old @names, old @row_of, name, row)
-  }
-
-  equations = @block.equations(@row_of, @tunnels.keys())
-  roundings = @roundings(equations.diagonals)
-  spec tunnels = @tunnels.keys()
-  Table { names, row_of, block, .. } = take self
-  factored = block.factor(equations, roundings, max_condition) catch breakdown {
-    fail :not_positive_definite(names.key_at(station_in(row_of, breakdown.row)))
-  }
-
-  Factors { names, row_of, block: factored, tunnels: proof_only(tunnels) }
-}
-
-// Returns how many rounding errors each row is taken to have in its diagonal.
-fn Table.roundings(self, diagonals: [F64]) -> List<F64> {
-  require diagonals.size == @row_of.size
-
-  claim result.size == @row_of.size
-
-  by_row(@row_of, @losses.roundings(@row_of.map(row => diagonals[row]), @tunnels.keys()))
-}
-
 // Returns an entry with its row and column. A pair with no tunnel is refused even if it happens to
 // have a slot, since another numbering could take that slot away.
 fn Table.writable_entry(self, a: Str, b: Str) -> (Entry, Int, Int) fails Problem {
@@ -742,105 +691,6 @@ fn Table.writable_entry(self, a: Str, b: Str) -> (Entry, Int, Int) fails Problem
   if first == second { return (:station(first), row, column) }
   at = @tunnels.position(link_of(first, second)) else fail :no_tunnel(a, b)
   (:tunnel(at), row, column)
-}
-
-// A factored table, which can solve any number of right sides, such as east, north and height.
-pub type Factors {
-  names: Set<Text>,
-  row_of: List<u32>,
-  block: Factored,
-  // The table's tunnels, which only claims can read. The block's couplings are in the same order.
-  tunnels: ProofOnly<List<Link>>,
-}
-  claim @row_of.size == @names.size and @block.shape.rows() == @names.size
-  claim is_numbering(@row_of)
-  claim are_tunnels(@row_of, @block.shape, @tunnels) and @tunnels.all_distinct(link => link)
-  claim @block.equations.couplings.size == @tunnels.size and every at, link in @tunnels {
-    @block.equations.couplings[at].rows == Link { a: @row_of[link.a], b: @row_of[link.b] }
-  }
-
-// Returns the stations' names, in the order that they were given.
-pub fn Factors.stations(self) -> List<Text> { @names.keys() }
-
-pub fn Factors.usage(self) -> Usage { usage_of(@block.shape) }
-
-// Returns every station's unknown. A station that's left out of the right side has a zero there.
-pub fn Factors.solve(self, right_side: Map<Text, F64>) -> Map<Text, F64> fails Problem {
-  spec given = @stations().map(name => right_side.get(name) else 0.0)
-
-  claim succeeds == ((every name, _ in right_side { @names.has(name) }) and @can_solve(given))
-  claim if succeeds {
-    result.keys() == @stations() and @solves(given, result.values())
-  }
-
-  var values = List.filled(@names.size, 0.0)
-  for name, value in right_side {
-    invariant every id in 0..values.size {
-      identical(values[id], if _rest.has(@names.key_at(id)) { 0.0 } else { given[id] })
-    }
-
-    values[id_of(@names, name)] = value
-  }
-
-  prove identical(values, given)
-  @solve_in_order(edit values)
-
-  var answers = Map<Text, F64>()
-  answers.reserve(values.size)
-  for id, value in values {
-    invariant answers.keys() == @stations()[..id] and identical(answers.values(), values[..id])
-
-    answers[@names.key_at(id)] = value
-  }
-
-  answers
-}
-
-// Replaces a right side with the unknowns, both in the order of `stations`. It looks up no names,
-// so it's faster than `solve`. If it fails, the values are left as they were.
-pub fn Factors.solve_in_order(self, edit values: [F64]) fails Problem {
-  require values.size == @names.size
-
-  claim succeeds == @can_solve(old values)
-  claim if succeeds { @solves(old values, values) } else { identical(values, old values) }
-  claim if fails :right_side_not_finite(name) {
-    @names.position(name) is some(id) and not (old values)[id].is_finite()
-  }
-
-  claim if fails :overflow(name) {
-    @block.solve(by_row(@row_of, old values)) fails Breakdown { row }
-      and is_in_row(@names, @row_of, name, row)
-  }
-
-  claim if fails :too_far_apart(name) {
-    @block.solve(by_row(@row_of, old values)) fails Unmet { row }
-      and is_in_row(@names, @row_of, name, row)
-  }
-
-  if values.find_where(value => not value.is_finite()) is some(id) {
-    fail :right_side_not_finite(@names.key_at(id))
-  }
-
-  unknowns = @block.solve(by_row(@row_of, values)) catch failure {
-    match failure {
-      Breakdown { row } => fail :overflow(@names.key_at(station_in(@row_of, row)))
-      Unmet { row } => fail :too_far_apart(@names.key_at(station_in(@row_of, row)))
-    }
-  }
-
-  for id, row in @row_of { values[id] = unknowns[row] }
-}
-
-// Moves each station's value to its row.
-fn by_row(row_of: [u32], values: [F64]) -> List<F64> {
-  proved require values.size == row_of.size, is_numbering(row_of)
-
-  claim result.size == values.size
-  claim every id, row in row_of { identical(result[row], values[id]) }
-
-  var moved = List.filled(values.size, 0.0)
-  for id, row in row_of { moved[row] = values[id] }
-  moved
 }
 
 // A numbering of the stations, and the rows that it needs.
@@ -911,16 +761,6 @@ fn id_of(names: Set<Text>, name: Str) -> u32 fails Problem {
   u32(names.position(name) else fail :unknown_station(name))
 }
 
-// Returns the id of the station that a row belongs to.
-fn station_in(row_of: [u32], row: Int) -> Int {
-  proved require is_numbering(row_of), 0 <= row < row_of.size <= max_rows
-
-  claim 0 <= result < row_of.size and row_of[result] == row
-
-  proof pigeonhole_in_range(row_of, each => Int(each), 0, row_of.size)
-  row_of.find(u32(row)) else panic("every row has a station")
-}
-
 fn link_of(first: u32, second: u32) -> Link {
   Link { a: min(first, second), b: max(first, second) }
 }
@@ -938,205 +778,4 @@ fn usage_of(shape: Shape) -> Usage {
   proved require shape.slots() <= 1 << 48
 
   Usage { block_bytes: 8 * shape.slots(), offset_bytes: 8 * shape.starts.size }
-}
-
-// The claims above are written in terms of these definitions, which are never compiled.
-
-// Whether each station has a row of its own, and the rows are just long enough for the links.
-spec fn is_layout(row_of: [u32], shape: Shape, links: [Link]) -> Bool {
-  shape.rows() == row_of.size
-    and is_numbering(row_of)
-    and shape.is_tight(row_of, links)
-    and every link in links { shape.covers(row_of, link) }
-}
-
-// What `get` returns. It's zero for a station that isn't there yet.
-pub spec fn Table.entry(self, a: Str, b: Str) -> F64 {
-  @block.between(@row_of, @names.position(a) else -1, @names.position(b) else -1)
-}
-
-// Whether a and b are one station, or two that a tunnel joins.
-pub spec fn Table.is_writable(self, a: Str, b: Str) -> Bool {
-  first = @names.position(a) else return false
-  second = @names.position(b) else return false
-  first == second or is_linked(@tunnels.keys(), first, second)
-}
-
-// Whether this has just the stations, tunnels and values of an earlier table, bit for bit.
-pub spec fn Table.holds_same_as(self, earlier: Table) -> Bool {
-  every a: Text {
-    every b: Text {
-      identical(@entry(a, b), earlier.entry(a, b))
-        and @is_writable(a, b) == earlier.is_writable(a, b)
-    }
-  }
-}
-
-// The same, except that the entry for a and b can now be set.
-pub spec fn Table.gains_only(self, earlier: Table, a: Str, b: Str) -> Bool {
-  every c: Text {
-    every d: Text {
-      identical(@entry(c, d), earlier.entry(c, d))
-        and @is_writable(c, d) == (earlier.is_writable(c, d) or is_same_pair(a, b, c, d))
-    }
-  }
-}
-
-// The same for each pair in a list.
-pub spec fn Table.gains_only_listed(self, earlier: Table, tunnels: [(Text, Text)]) -> Bool {
-  every a: Text {
-    every b: Text {
-      identical(@entry(a, b), earlier.entry(a, b))
-        and @is_writable(a, b) == (earlier.is_writable(a, b) or is_listed(tunnels, a, b))
-    }
-  }
-}
-
-// Whether this is an earlier table with one entry set to `value`.
-pub spec fn Table.differs_only_at(self, earlier: Table, a: Str, b: Str, value: F64) -> Bool {
-  identical(@names, earlier.names) and identical(@tunnels, earlier.tunnels) and every c: Text {
-    every d: Text {
-      identical(@entry(c, d), if is_same_pair(a, b, c, d) { value } else { earlier.entry(c, d) })
-    }
-  }
-}
-
-// Whether this is an earlier table without the tunnel between a and b, whose entry has been added
-// to their own. Every other value is the same, bit for bit.
-pub spec fn Table.loses_only(self, earlier: Table, a: Str, b: Str) -> Bool {
-  identical(@entry(a, b), 0.0)
-    and identical(@entry(a, a), earlier.own_with(a, b))
-    and identical(@entry(b, b), earlier.own_with(b, a))
-    and every c: Text {
-      every d: Text {
-        (((c == a or c == b) and (d == a or d == b))
-            or identical(@entry(c, d), earlier.entry(c, d)))
-          and @is_writable(c, d) == (earlier.is_writable(c, d) and not is_same_pair(a, b, c, d))
-      }
-    }
-}
-
-// A station's own entry, plus that of its tunnel to another.
-pub spec fn Table.own_with(self, name: Str, other: Str) -> F64 {
-  @entry(name, name) + @entry(name, other)
-}
-
-spec fn joins(names: Set<Text>, link: Link, a: Str, b: Str) -> Bool {
-  (first, second) = (names.position(a) else -1, names.position(b) else -1)
-  link.a == min(first, second) and link.b == max(first, second)
-}
-
-spec fn Table.is_refusal_to_strike(self, a: Str, b: Str, problem: Problem) -> Bool {
-  match problem {
-    :no_tunnel(from, to) =>
-      @names.has(a) and @names.has(b) and not @is_writable(a, b) and from == a and to == b
-    :not_finite(name, same) => a != b
-      and @is_writable(a, b)
-      and same == name
-      and name == if @own_with(a, b).is_finite() { b } else { a }
-    else => is_refusal(@names, a, b, problem)
-  }
-}
-
-// How many slots widening would have to add for a tunnel between a and b.
-pub spec fn Table.shortfall(self, a: Str, b: Str) -> Int {
-  i = @row_of.get(@names.position(a) else -1) else return 0
-  j = @row_of.get(@names.position(b) else -1) else return 0
-  max(Int(max(i, j)) - min(i, j) + 1 - @block.shape.length(max(i, j)), 0)
-}
-
-// Whether a shape has this table's slots, and one for each listed tunnel, with no renumbering.
-spec fn Table.could_widen_to(self, wider: Shape, tunnels: [(Text, Text)]) -> Bool {
-  wider.rows() == @names.size
-    and (every row in 0..@names.size { wider.length(row) >= @block.shape.length(row) })
-    and every a in 0..@names.size {
-      every b in 0..@names.size {
-        wider.has_slot(max(@row_of[a], @row_of[b]), min(@row_of[a], @row_of[b]))
-          or not is_listed(tunnels, @names.key_at(a), @names.key_at(b))
-      }
-    }
-}
-
-spec fn are_sound_tunnels(names: Set<Text>, tunnels: [(Text, Text)]) -> Bool {
-  every (a, b) in tunnels { a != b and names.has(a) and names.has(b) }
-}
-
-// Whether this is the problem with the first pair in a list that isn't a sound tunnel.
-spec fn is_first_refusal(names: Set<Text>, tunnels: [(Text, Text)], problem: Problem) -> Bool {
-  any at, (a, b) in tunnels {
-    are_sound_tunnels(names, tunnels[..at]) and is_refusal(names, a, b, problem)
-  }
-}
-
-spec fn is_refusal(names: Set<Text>, a: Str, b: Str, problem: Problem) -> Bool {
-  match problem {
-    :unknown_station(name) => not names.has(name) and name == if names.has(a) { b } else { a }
-    :tunnel_to_itself(name) => names.has(name) and name == a and name == b
-    else => false
-  }
-}
-
-// Whether no station is repeated, and each tunnel joins two different ones.
-pub spec fn is_sound_survey(stations: [Text], tunnels: [(Text, Text)]) -> Bool {
-  stations.size <= max_stations
-    and stations.all_distinct(name => name)
-    and every (a, b) in tunnels { a != b and stations.has(a) and stations.has(b) }
-}
-
-pub spec fn is_listed(tunnels: [(Text, Text)], a: Str, b: Str) -> Bool {
-  any (c, d) in tunnels { is_same_pair(a, b, c, d) }
-}
-
-pub spec fn is_same_pair(a: Str, b: Str, c: Str, d: Str) -> Bool {
-  (c == a and d == b) or (c == b and d == a)
-}
-
-// Whether a shape would have a slot for each tunnel, if the stations weren't renumbered.
-spec fn suits_given_order(shape: Shape, stations: [Text], tunnels: [(Text, Text)]) -> Bool {
-  shape.rows() == stations.size and every row in 0..stations.size {
-    every column in 0..row {
-      shape.has_slot(row, column) or not is_listed(tunnels, stations[column], stations[row])
-    }
-  }
-}
-
-// Whether this package's ordering would give no smaller a block.
-pub spec fn Table.is_no_larger_than_if_renumbered(self) -> Bool {
-  @block.shape.slots() <= Layout.renumbered(@row_of.size, @tunnels.keys()).shape.slots()
-}
-
-pub spec fn Table.is_in_given_order(self) -> Bool {
-  every id, row in @row_of { row == id }
-}
-
-// Whether a right side, in the order of `stations`, is finite and can be solved for.
-pub spec fn Factors.can_solve(self, right_side: [F64]) -> Bool {
-  right_side.size == @names.size
-    and (every value in right_side { value.is_finite() })
-    and @block.solve(by_row(@row_of, right_side)) returns _
-}
-
-// Whether each station's answer is finite, and is what the factors give for its own row.
-pub spec fn Factors.solves(self, right_side: [F64], answers: [F64]) -> Bool {
-  right_side.size == @names.size
-    and answers.size == @names.size
-    and @block.solve(by_row(@row_of, right_side)) returns unknowns
-    and every id, row in @row_of {
-      identical(answers[id], unknowns[row]) and answers[id].is_finite()
-    }
-}
-
-spec fn is_in_row(names: Set<Text>, row_of: [u32], name: Str, row: Int) -> Bool {
-  row_of.get(names.position(name) else -1) is some(own_row) and own_row == row
-}
-
-// However a table was built, grown and renumbered, every entry that elimination fills has a slot.
-pub proof fn table_has_room_for_fill(table: Table, pivots: Size, row: Size, column: Size) {
-  require column <= row < table.names.size
-  require is_filled(table.row_of, table.tunnels.keys(), pivots, row, column)
-
-  claim table.block.shape.has_slot(row, column)
-
-  // A table's claims give each of its tunnels a slot.
-  fill_has_a_slot(table.block.shape, table.row_of, table.tunnels.keys(), pivots, row, column)
 }

@@ -20,7 +20,8 @@ release() (
   out/program > "../$1.out"
 )
 
-calls=$(cd "$package" && sed -n 's/^pub fn \([A-Za-z]*\.\)*\([a-z_]*\)(.*/\2/p' skyline.stet precisions.stet)
+calls=$(cd "$package" && sed -n 's/^pub fn \([A-Za-z]*\.\)*\([a-z_]*\)(.*/\2/p' \
+  skyline.stet $(grep -l '^part of skyline$' ./*.stet))
 for call in $calls; do
   if ! grep -q "\.$call(" "$package/slow/every_call.stet"; then
     echo "every_call.stet doesn't call $call."
