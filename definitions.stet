@@ -2,14 +2,6 @@
 
 part of skyline
 
-// Whether each station has a row of its own, and the rows are just long enough for the links.
-spec fn is_layout(row_of: [u32], shape: Shape, links: [Link]) -> Bool {
-  shape.rows() == row_of.size
-    and is_numbering(row_of)
-    and shape.is_tight(row_of, links)
-    and every link in links { shape.covers(row_of, link) }
-}
-
 // What `get` returns. It's zero for a station that isn't there yet.
 pub spec fn Table.entry(self, a: Str, b: Str) -> F64 {
   @block.between(@row_of, @names.position(a) else -1, @names.position(b) else -1)
@@ -162,7 +154,7 @@ spec fn suits_given_order(shape: Shape, stations: [Text], tunnels: [(Text, Text)
 
 // Whether this package's ordering would give no smaller a block.
 pub spec fn Table.is_no_larger_than_if_renumbered(self) -> Bool {
-  @block.shape.slots() <= Layout.renumbered(@row_of.size, @tunnels.keys()).shape.slots()
+  @block.shape.slots() <= Layout.proposed(@row_of.size, @tunnels.keys()).shape.slots()
 }
 
 pub spec fn Table.is_in_given_order(self) -> Bool {

@@ -97,7 +97,7 @@ fn Table.place(edit self, link: Link) -> Decision {
   if @pace.is_worth_trying(extra, slots, @names.size) {
     root = @pace.root()
     @pace.note_try(@tunnels.size)
-    if renumber_below(edit @block, edit @row_of, @tunnels.keys(), slots + extra, root) {
+    if try_renumbering(edit @block, edit @row_of, @tunnels.keys(), slots + extra, root) {
       return :renumbered
     }
   }
@@ -249,7 +249,18 @@ fn Table.place_all(edit self, links: [Link]) -> Decision {
 
   slots = @block.shape.slots()
   @pace.note_try(@tunnels.size)
-  if renumber_or_widen(edit @block, edit @row_of, @tunnels.keys()) { return :renumbered }
+  all_links = @tunnels.keys()
+  widened = Shape.covering(@row_of, all_links)
+  prove every wider: Shape {
+    if wider.rows() == @names.size and every link in all_links { wider.covers(@row_of, link) } {
+      widened.slots() <= wider.slots()
+    }
+  } by {
+    tight_is_smallest(widened, wider, @row_of, all_links)
+  }
+
+  if try_renumbering(edit @block, edit @row_of, all_links, widened.slots()) { return :renumbered }
+  @block = @block.reordered(widened, @row_of, @row_of, all_links)
   proof tight_is_smallest((old @block).shape, @block.shape, @row_of, @tunnels.keys())
   @pace.note_widening(@block.shape.slots() - slots)
   :widened
@@ -266,5 +277,5 @@ pub fn Table.renumber(edit self) -> ignorable Bool {
   }
 
   @pace.note_try(@tunnels.size)
-  renumber_below(edit @block, edit @row_of, @tunnels.keys(), @block.shape.slots())
+  try_renumbering(edit @block, edit @row_of, @tunnels.keys(), @block.shape.slots())
 }

@@ -12,8 +12,8 @@ must terminate
 
 import ./block { Block, Factored, is_linked }
 import ./equations { Unmet }
+import ./layout { Layout, is_layout, try_renumbering }
 import ./ldl { Breakdown }
-import ./ordering { Root }
 import ./pace { Pace }
 import ./rounding { Entry, Losses }
 import ./shape {
@@ -112,9 +112,8 @@ pub fn Table.new(stations: [Text], tunnels: [(Text, Text)]) -> Table fails Probl
   names = names_of(stations)
   links = links_of(names, tunnels)
 
-  // Only the better layout gets a block, since the other's might not fit in memory.
   link_list = links.keys()
-  given = Layout.new(given_order(names.size), link_list)
+  given = Layout.as_given(names.size, link_list)
   prove every other: Shape {
     if suits_given_order(other, stations, tunnels) { given.shape.slots() <= other.slots() }
   } by {
@@ -122,8 +121,7 @@ pub fn Table.new(stations: [Text], tunnels: [(Text, Text)]) -> Table fails Probl
     tight_is_smallest(given.shape, other, given.row_of, link_list)
   }
 
-  layout = smaller_layout(names.size, link_list, given.shape.slots()) else given
-  Layout { row_of, shape } = take layout
+  Layout { row_of, shape } = given.or_smaller(Layout.proposed(names.size, link_list))
   losses = Losses.new(names.size, links.size)
   Table { names, tunnels: links, row_of, block: Block.new(shape), losses }
 }
@@ -224,79 +222,6 @@ pub fn Table.add(edit self, a: Str, b: Str, amount: F64) fails Problem {
   @losses.note_sum(entry, value, amount)
 }
 
-// Gives each link a slot, and returns whether it renumbered the stations to do so.
-fn renumber_or_widen(edit block: Block, edit row_of: List<u32>, links: [Link]) -> Bool {
-  require block.shape.rows() == row_of.size
-  proved require is_numbering(row_of),
-    are_among(links, row_of.size),
-    block.is_zero_outside(row_of, links)
-
-  claim row_of.size == old row_of.size and is_layout(row_of, block.shape, links)
-  claim every a in 0..row_of.size {
-    every b in 0..row_of.size {
-      identical(block.between(row_of, a, b), (old block).between(old row_of, a, b))
-    }
-  }
-
-  claim result or row_of == old row_of
-  claim block.shape.slots() <= Layout.renumbered(row_of.size, links).shape.slots()
-  claim every wider: Shape {
-    if wider.rows() == row_of.size and every link in links { wider.covers(old row_of, link) } {
-      block.shape.slots() < wider.slots() or (block.shape.slots() == wider.slots() and not result)
-    }
-  }
-
-  // Only the better layout gets a block, since the other's might not fit in memory.
-  widened = Shape.covering(row_of, links)
-  prove every wider: Shape {
-    if wider.rows() == row_of.size and every link in links { wider.covers(row_of, link) } {
-      widened.slots() <= wider.slots()
-    }
-  } by {
-    tight_is_smallest(widened, wider, row_of, links)
-  }
-
-  if renumber_below(edit block, edit row_of, links, widened.slots()) { return true }
-  block = block.reordered(widened, row_of, row_of, links)
-  false
-}
-
-// The block needn't have a slot for each link yet, so this can't be given a whole Table.
-fn renumber_below(
-  edit block: Block,
-  edit row_of: List<u32>,
-  links: [Link],
-  slots_to_beat: Int,
-  root: Root = :far_end,
-) -> Bool {
-  require block.shape.rows() == row_of.size
-  proved require is_numbering(row_of),
-    are_among(links, row_of.size),
-    block.is_zero_outside(row_of, links)
-
-  claim row_of.size == old row_of.size
-  claim every a in 0..row_of.size {
-    every b in 0..row_of.size {
-      identical(block.between(row_of, a, b), (old block).between(old row_of, a, b))
-    }
-  }
-
-  claim if result {
-    block.shape.slots() < slots_to_beat and is_layout(row_of, block.shape, links)
-  } else {
-    row_of == old row_of and identical(block, old block)
-  }
-
-  claim (if result { block.shape.slots() } else { slots_to_beat })
-    <= Layout.renumbered(row_of.size, links, root).shape.slots()
-
-  layout = smaller_layout(row_of.size, links, slots_to_beat, root) else return false
-  Layout { row_of: new_row_of, shape } = take layout
-  block = block.reordered(shape, row_of, new_row_of, links)
-  row_of = new_row_of
-  true
-}
-
 // Returns an entry with its row and column. A pair with no tunnel is refused even if it happens to
 // have a slot, since another numbering could take that slot away.
 fn Table.writable_entry(self, a: Str, b: Str) -> (Entry, Int, Int) fails Problem {
@@ -306,70 +231,6 @@ fn Table.writable_entry(self, a: Str, b: Str) -> (Entry, Int, Int) fails Problem
   if first == second { return (:station(first), row, column) }
   at = @tunnels.position(link_of(first, second)) else fail :no_tunnel(a, b)
   (:tunnel(at), row, column)
-}
-
-// A numbering of the stations, and the rows that it needs.
-type Layout { row_of: List<u32>, shape: Shape }
-
-fn Layout.new(take row_of: List<u32>, links: [Link]) -> Layout {
-  require row_of.size <= max_rows
-  proved require is_numbering(row_of), are_among(links, row_of.size)
-
-  shape = Shape.covering(row_of, links)
-  Layout { row_of, shape }
-}
-
-// Returns the smallest layout that this package can find. Much-sighted stations are tried in the
-// last rows, with the others both reordered and as they were given.
-fn Layout.renumbered(stations: Size, links: [Link], root: Root = :far_end) -> Layout {
-  require stations <= max_rows
-  proved require are_among(links, stations)
-
-  claim result.row_of.size == stations and is_layout(result.row_of, result.shape, links)
-
-  // Treating some stations as much-sighted never makes the block larger.
-  claim result.shape.slots()
-    <= Layout.new(ordering.reverse_cuthill_mckee(stations, links, root), links).shape.slots()
-
-  plain = Layout.new(ordering.reverse_cuthill_mckee(stations, links, root), links)
-  is_much_sighted = ordering.find_much_sighted(stations, links)
-  if not is_much_sighted.has(true) { return plain }
-
-  others = links.filter(link => not is_much_sighted[link.a] and not is_much_sighted[link.b])
-  reordered = ordering.reverse_cuthill_mckee(stations, others, root)
-  plain
-    .or_smaller(Layout.new(ordering.moved_last(reordered, is_much_sighted), links))
-    .or_smaller(Layout.new(ordering.moved_last(given_order(stations), is_much_sighted), links))
-}
-
-fn Layout.or_smaller(take self, take other: Layout) -> Layout {
-  if other.shape.slots() < @shape.slots() { other } else { self }
-}
-
-fn given_order(stations: Size) -> List<u32> {
-  proved require stations <= max_rows
-
-  List.filled_by(stations, id => u32(id))
-}
-
-// Renumbers the stations, and returns the result only if it has fewer slots than `slots_to_beat`.
-fn smaller_layout(
-  stations: Size,
-  links: [Link],
-  slots_to_beat: Int,
-  root: Root = :far_end,
-) -> Layout? {
-  require stations <= max_rows
-  proved require are_among(links, stations)
-
-  claim if result is some(layout) {
-    layout.shape.slots() < slots_to_beat
-      and layout.row_of.size == stations
-      and is_layout(layout.row_of, layout.shape, links)
-  }
-
-  layout = Layout.renumbered(stations, links, root)
-  if layout.shape.slots() < slots_to_beat { layout } else { none }
 }
 
 fn id_of(names: Set<Text>, name: Str) -> u32 fails Problem {

@@ -218,7 +218,7 @@ test "a list takes the smaller of widening and renumbering, and widens in a tie"
 
   (rows, slots, widened) = (copy table.row_of, table.block.shape.slots(), lengths.sum())
   growth = table.add_tunnels(pairs.map(((a, b)) => ("{a}", "{b}")))
-  renumbered = Layout.renumbered(12, table.tunnels.keys()).shape.slots()
+  renumbered = Layout.proposed(12, table.tunnels.keys()).shape.slots()
   if slots < widened and renumbered < widened {
     expect growth.decision == :renumbered and growth.after.block_bytes == 8 * renumbered
   } else {
