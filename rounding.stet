@@ -1,7 +1,23 @@
-// Keeps track of how much rounding error each station's equation has in it.
+// Counts the rounding errors in each station's equation.
 //
 // A survey that's adrift is singular only if its entries cancel exactly. An error in one acts as a
-// weak tie to a fixed point, so factoring has to know how large a tie could be mere error.
+// weak tie to a fixed point, so factoring has to know how large a tie could be mere error. Errors
+// have three sources, and a station is charged for the worst of them.
+//
+// 1. Lost: what `add` and `strike_out` round away. Those sums are made here, so each loss is known
+//    exactly, and opposite ones make up for one another.
+// 2. Assumed: what the caller rounded away in summing a value. That can't be seen, so a station is
+//    allowed one rounding for itself and one for each tunnel. They go by the size of its own entry,
+//    or of a value that was set and was larger, since they stay when a heavy leg is added back out.
+// 3. Inherited: what was assumed before a strike. It stays for the same reason, but the tunnel and
+//    its tally are gone, so it can't be worked out later and is put by as one amount.
+//
+// So what stays when a leg comes off is always an assumed error, and one rule caps it: no error
+// larger than what's left of the entry can pass for a tie. A leg that leaves nothing behind can
+// then be measured again, however heavy it was. Setting an entry clears all three for that entry.
+//
+// Source 2 is kept as a size and source 3 as an amount, and one number can't do for both. The first
+// is multiplied by the tunnels that a station has when it's factored, and the second isn't.
 
 must not panic
 
@@ -10,32 +26,34 @@ import ./shape { Link, are_among }
 // An entry that can be written, by its station's id or its tunnel's position.
 pub type Entry = station(Size) | tunnel(Size)
 
-// What's known of the errors in one entry.
+// What's known of the errors in one entry, since it was last set.
 pub type Tally {
-  // What adding has rounded away since the entry was last set.
   lost: F64 = 0.0,
-  // The size of the value that it was set to. If the caller summed that, it has errors in
-  // proportion, which stay when a heavy leg's weight comes off.
+  // The size that its assumed roundings go by, if that's more than the entry's own.
   set_size: F64 = 0.0,
 }
 
 fn Tally.note_sum(edit self, value: F64, amount: F64) {
   @lost += lost_in_sum(value, amount)
 
-  // No error larger than what's left can pass for a tie. So a leg that leaves nothing behind can be
-  // measured again, however heavy it was.
+  // At this cap, one rounding is as large as what's left.
   left = ((value + amount) + @lost).abs()
   @set_size = min(@set_size, left / F64.epsilon())
+}
+
+// Returns exactly what a + b rounds away (Dekker).
+fn lost_in_sum(a: F64, b: F64) -> F64 {
+  (large, small) = if a.abs() >= b.abs() { (a, b) } else { (b, a) }
+  small - ((large + small) - large)
 }
 
 pub type Losses {
   pub readonly by_station: List<Tally>,
   pub readonly by_tunnel: List<Tally>,
-  // How much error a station's own entry may have kept from before a tunnel was struck out. Its
-  // sign isn't known, so no loss can make up for it. Few stations have any.
-  doubts: Map<Size, F64> = Map(),
+  // It's by station, and few have any. Its sign isn't known, so no loss can make up for it.
+  inherited: Map<Size, F64> = Map(),
 }
-  claim every id, _ in @doubts { id < @by_station.size }
+  claim every id, _ in @inherited { id < @by_station.size }
 
 pub fn Losses.new(stations: Size, tunnels: Size) -> Losses {
   Losses { by_station: List.filled(stations, Tally {}), by_tunnel: List.filled(tunnels, Tally {}) }
@@ -45,15 +63,6 @@ pub fn Losses.add_station(edit self) { @by_station.push(Tally {}) }
 
 pub fn Losses.add_tunnel(edit self) { @by_tunnel.push(Tally {}) }
 
-// Notes that a tunnel is gone. Its entry was added to its stations' own, and so is what it had
-// lost.
-pub fn Losses.remove_tunnel(edit self, at: Size, link: Link) {
-  proved require @has(:tunnel(at)), @has(:station(link.a)), @has(:station(link.b))
-
-  lost = @by_tunnel.remove(at).lost
-  for id in [link.a, link.b] { @by_station[id].lost += lost }
-}
-
 // Notes that an entry has been given a new value, which owes nothing to its old one.
 pub fn Losses.note_set(edit self, entry: Entry, value: F64) {
   proved require @has(entry)
@@ -62,7 +71,7 @@ pub fn Losses.note_set(edit self, entry: Entry, value: F64) {
   match entry {
     :station(id) => {
       @by_station[id] = tally
-      @doubts.swap_remove(id)
+      @inherited.swap_remove(id)
     }
     :tunnel(at) => @by_tunnel[at] = tally
   }
@@ -78,56 +87,84 @@ pub fn Losses.note_sum(edit self, entry: Entry, value: F64, amount: F64) {
   }
 }
 
-// Notes that the entry of the tunnel at `at` has been added to the own entry of a station that had
-// this many.
-//
-// If the caller summed either entry, it has errors that no loss records. They stay when a heavy
-// leg's weight comes off, and could then pass for a tie, though for none larger than what's left.
-pub fn Losses.note_strike(edit self, at: Size, id: Size, tunnels: Size, own: F64, value: F64) {
-  proved require @has(:tunnel(at)), @has(:station(id))
+// One of a struck tunnel's stations, as it was before the strike. `tunnels` includes that tunnel.
+pub data StruckEnd { id: Size, own: F64, tunnels: Size }
 
-  assumed = F64(tunnels + 1) * F64.epsilon() * max(own.abs(), @by_station[id].set_size)
-  inherited = (@doubts.get(id) else 0.0) + F64.epsilon() * @by_tunnel[at].set_size
-  @doubts[id] = min(max(assumed, inherited), (own + value).abs())
-  @note_sum(:station(id), own, value)
+// Notes that the tunnel at `at` is gone, and that its entry, `value`, has been added to the own
+// entry at each of its ends.
+pub fn Losses.note_strike(edit self, at: Size, value: F64, ends: [StruckEnd]) {
+  proved require @has(:tunnel(at)), every end in ends { @has(:station(end.id)) }
+
+  claim @by_station.size == old @by_station.size and @by_tunnel.size == old @by_tunnel.size - 1
+
+  tunnel = @by_tunnel.remove(at)
+  for end in ends {
+    edit station = @by_station[end.id]
+    assumed = F64(end.tunnels + 1) * F64.epsilon() * max(end.own.abs(), station.set_size)
+    handed_on = (@inherited.get(end.id) else 0.0) + F64.epsilon() * tunnel.set_size
+    left = (end.own + value).abs()
+    @inherited[end.id] = min(max(assumed, handed_on), left)
+
+    // The order matters. The sum can lower the `set_size` that was read above, and its cap goes by
+    // the station's own losses, without the tunnel's.
+    station.note_sum(end.own, value)
+    station.lost += tunnel.lost
+  }
 }
 
-// Returns exactly what a + b rounds away (Dekker).
-fn lost_in_sum(a: F64, b: F64) -> F64 {
-  (large, small) = if a.abs() >= b.abs() { (a, b) } else { (b, a) }
-  small - ((large + small) - large)
-}
+// Returns each station's error as a share of its own entry, in units of one ordinary rounding. That
+// means nothing for an own entry that isn't positive, which no table that can be factored has.
+pub fn Losses.roundings(self, own_entries: [F64], links: [Link]) -> List<F64> {
+  proved require own_entries.size == @by_station.size, links.size == @by_tunnel.size
+  proved require are_among(links, own_entries.size)
 
-// Returns each station's error as a share of its diagonal, in units of one ordinary rounding. That
-// means nothing for a diagonal that isn't positive, which no table that can be factored has.
-pub fn Losses.roundings(self, diagonals: [F64], links: [Link]) -> List<F64> {
-  proved require diagonals.size == @by_station.size, links.size == @by_tunnel.size
-  proved require are_among(links, diagonals.size)
+  claim result.size == own_entries.size
 
-  claim result.size == diagonals.size
-
-  // A caller who sums a value before setting it typically has a term for each tunnel. Each term's
-  // rounding goes by the diagonal, or by a value that was set there and was larger.
-  var terms = List.filled(diagonals.size, 1.0)
-  var term_size = List.filled_by(diagonals.size, id => {
-    max(coarseness(diagonals[id]), @by_station[id].set_size / diagonals[id])
-  })
-
-  var lost = List.filled_by(diagonals.size, id => @by_station[id].lost.abs() / diagonals[id])
+  var charges = List.filled_by(own_entries.size, id => Charge.new(@by_station[id], own_entries[id]))
   for at, link in links {
-    for id in [link.a, link.b] { terms[id] += 1.0 }
-    (tally, a, b) = (@by_tunnel[at], diagonals[link.a], diagonals[link.b])
-    is_ordinary = tally.lost == 0.0 and tally.set_size <= min(a, b)
-    if is_ordinary or min(a, b) <= 0.0 { continue }
-    for id in [link.a, link.b] {
-      lost[id] += tally.lost.abs() / a.sqrt() / b.sqrt()
-      term_size[id] = max(term_size[id], tally.set_size / a.sqrt() / b.sqrt())
-    }
+    share = @by_tunnel[at].share_between(own_entries[link.a], own_entries[link.b])
+    for id in [link.a, link.b] { charges[id].add_tunnel(share) }
   }
 
-  for id, doubt in @doubts { lost[id] = max(lost[id], doubt / diagonals[id]) }
+  var roundings = charges.map(charge => max(charge.lost_roundings(), charge.assumed_roundings()))
+  for id, amount in @inherited {
+    roundings[id] = max(roundings[id], amount / own_entries[id] / F64.epsilon())
+  }
 
-  List.filled_by(diagonals.size, id => max(terms[id] * term_size[id], lost[id] / F64.epsilon()))
+  roundings
+}
+
+// The tallies of all the entries in one station's equation, as shares of its own entry.
+data Charge { entries: F64, lost: F64, size: F64 }
+
+fn Charge.new(tally: Tally, own: F64) -> Charge {
+  Charge {
+    entries: 1.0,
+    lost: tally.lost.abs() / own,
+    size: max(coarseness(own), tally.set_size / own),
+  }
+}
+
+fn Charge.add_tunnel(edit self, share: Tally) {
+  @entries += 1.0
+  @lost += share.lost
+  @size = max(@size, share.set_size)
+}
+
+fn Charge.lost_roundings(self) -> F64 { @lost / F64.epsilon() }
+
+fn Charge.assumed_roundings(self) -> F64 { @entries * @size }
+
+// Returns a tunnel's tally as a share of its stations' own entries, which is the same for both. An
+// ordinary tunnel has nothing to add, and is spared the roots.
+fn Tally.share_between(self, one_own: F64, other_own: F64) -> Tally {
+  lighter = min(one_own, other_own)
+  is_ordinary = @lost == 0.0 and @set_size <= lighter
+  if is_ordinary or lighter <= 0.0 { return Tally {} }
+  Tally {
+    lost: @lost.abs() / one_own.sqrt() / other_own.sqrt(),
+    set_size: @set_size / one_own.sqrt() / other_own.sqrt(),
+  }
 }
 
 // How many times larger a share of this number one rounding is than usual. The very smallest

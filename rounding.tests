@@ -30,7 +30,7 @@ test "a tunnel that's removed leaves its loss to its stations, and the others ke
   var losses = Losses.new(4, 3)
   for at in 0..3 { losses.note_sum(:tunnel(at), 1e20, F64(at + 1)) }
   losses.note_sum(:station(1), 1e20, -1.0)
-  losses.remove_tunnel(0, Link { a: 1, b: 3 })
+  losses.note_strike(0, 0.0, [1, 3].map(id => StruckEnd { id, own: 1.0, tunnels: 1 }))
   expect losses.by_station.map(tally => tally.lost) == [0.0, 0.0, 0.0, 1.0]
   expect losses.by_tunnel.map(tally => tally.lost) == [2.0, 3.0]
 }
@@ -39,8 +39,7 @@ test "a tunnel that's removed leaves its loss to its stations, and the others ke
 fn strike(edit losses: Losses, tunnels: Size, own: F64, value: F64, set_to: F64 = 0.0) {
   losses.add_tunnel()
   losses.note_set(:tunnel(0), set_to)
-  losses.note_strike(0, 0, tunnels, own, value)
-  losses.remove_tunnel(0, Link { a: 0, b: 0 })
+  losses.note_strike(0, value, [StruckEnd { id: 0, own, tunnels }])
 }
 
 test "a station keeps the error that it was taken to have before a strike, until it's set" {
@@ -78,4 +77,19 @@ test "the errors of a value that was set outlast a strike, and those of tunnels 
   expect losses.roundings([10.0], []) == [300.0]
   for _ in 0..2 { strike(edit losses, 1, 10.0, 0.0, set_to: -500.0) }
   expect losses.roundings([10.0], []) == [400.0]
+}
+
+test "a tunnel that comes later adds to what's assumed, but not to what was inherited" {
+  links = [Link { a: 0, b: 1 }]
+  var struck = Losses.new(2, 0), added_out = Losses.new(2, 0)
+  strike(edit struck, 1, 500.0, -490.0)
+  added_out.note_set(:station(0), 1000.0)
+  added_out.note_sum(:station(0), 1000.0, -990.0)
+  expect struck.roundings([10.0, 1.0], [])[0] == 100.0
+  expect added_out.roundings([10.0, 1.0], [])[0] == 100.0
+
+  struck.add_tunnel()
+  added_out.add_tunnel()
+  expect struck.roundings([10.0, 1.0], links)[0] == 100.0
+  expect added_out.roundings([10.0, 1.0], links)[0] == 200.0
 }

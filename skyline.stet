@@ -15,7 +15,7 @@ import ./equations { Unmet }
 import ./layout { Layout, is_layout, try_renumbering }
 import ./ldl { Breakdown }
 import ./pace { Pace }
-import ./rounding { Entry, Losses }
+import ./rounding { Entry, Losses, StruckEnd }
 import ./shape {
   Link, Shape, are_among, fill_has_a_slot, is_filled, is_needed, is_numbering, length_needed, lower,
   max_rows, slots_add_up, tight_is_smallest,

@@ -41,15 +41,27 @@ pub fn Table.strike_out(edit self, a: Str, b: Str) -> Shrinkage fails Problem {
   if not (@get(b, b) + value).is_finite() { fail :not_finite(b, b) }
 
   before = @usage()
-  @take_on(link.a, at, value)
-  @take_on(link.b, at, value)
-  @remove(link, at)
+  ends = [@struck_end(link.a), @struck_end(link.b)]
+  @take_on(link.a, value)
+  @take_on(link.b, value)
+  @remove(link, at, value, ends)
   Shrinkage { before, after: @usage() }
 }
 
+// Returns what rounding.stet needs to know of a station, which has to be read before the strike.
+fn Table.struck_end(self, id: u32) -> StruckEnd {
+  proved require id < @names.size
+
+  StruckEnd {
+    id,
+    own: @block.get(@row_of[id], @row_of[id]),
+    tunnels: @tunnels.count(link => link.a == id or link.b == id),
+  }
+}
+
 // Adds the entry of a tunnel that's being struck out to the own entry of one of its stations.
-fn Table.take_on(edit self, id: u32, at: Size, value: F64) {
-  proved require id < @names.size, at < @tunnels.size
+fn Table.take_on(edit self, id: u32, value: F64) {
+  proved require id < @names.size
 
   claim identical(@names, old @names) and identical(@tunnels, old @tunnels)
   claim @row_of == old @row_of and identical(@block.shape, (old @block).shape)
@@ -61,14 +73,14 @@ fn Table.take_on(edit self, id: u32, at: Size, value: F64) {
   }
 
   row = @row_of[id]
-  own = @block.get(row, row)
-  @block.set(row, row, own + value)
-  @losses.note_strike(at, id, @tunnels.count(link => link.a == id or link.b == id), own, value)
+  @block.set(row, row, @block.get(row, row) + value)
 }
 
-// Takes a link out of the tunnels, where it's at position `at`, and shortens its row if it can.
-fn Table.remove(edit self, link: Link, at: Size) {
+// Takes a link out of the tunnels, where it's at position `at`, and shortens its row if it can. The
+// strike's errors are noted here, since a tunnel's tally has to go when it does.
+fn Table.remove(edit self, link: Link, at: Size, value: F64, ends: [StruckEnd]) {
   proved require at < @tunnels.size, @tunnels.key_at(at) == link, link.a < link.b < @names.size
+  proved require every end in ends { end.id < @names.size }
 
   claim identical(@names, old @names) and @row_of == old @row_of
   claim @tunnels.keys() == (old @tunnels).keys().filter(other => other != link)
@@ -90,7 +102,7 @@ fn Table.remove(edit self, link: Link, at: Size) {
   prove @tunnels.size == old @tunnels.size - 1
   prove every each in @tunnels.keys() { each != link and (old @tunnels).has(each) }
   prove every each in (old @tunnels).keys() { each == link or @tunnels.has(each) }
-  @losses.remove_tunnel(at, link)
+  @losses.note_strike(at, value, ends)
   prove are_among(@tunnels.keys(), @row_of.size)
   prove every a in 0..@names.size {
     every b in 0..@names.size {
