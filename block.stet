@@ -174,12 +174,12 @@ pub fn Block.factor(
   take equations: Equations,
   roundings: [F64],
   max_condition: F64,
-) -> Factored fails ldl.Breakdown {
+) -> Factored fails ldl.Singular {
   require equations.diagonals.size == @shape.rows(), roundings.size == @shape.rows()
 
   claim if succeeds { identical(result.shape, old @shape) }
   claim if succeeds { identical(result.equations, old equations) }
-  claim if fails ldl.Breakdown { row } { 0 <= row < (old @shape).rows() }
+  claim if fails ldl.Singular { row } { 0 <= row < (old @shape).rows() }
 
   Block { shape, values } = take self
   var factors = values
@@ -188,7 +188,7 @@ pub fn Block.factor(
 }
 
 // Turns a right side, given by row, into the solution.
-pub fn Factored.solve(self, right_side: [F64]) -> List<F64> fails ldl.Breakdown | Unmet {
+pub fn Factored.solve(self, right_side: [F64]) -> List<F64> fails ldl.Overflow | Unmet {
   require right_side.size == @shape.rows()
 
   claim if succeeds {
@@ -201,12 +201,12 @@ pub fn Factored.solve(self, right_side: [F64]) -> List<F64> fails ldl.Breakdown 
 }
 
 // Overwrites the factors with the inverse's entries. Only those that have slots are worked out.
-pub fn Factored.invert(take self) -> Block fails ldl.Breakdown {
+pub fn Factored.invert(take self) -> Block fails ldl.Overflow {
   claim if succeeds {
     identical(result.shape, old @shape) and result.has_variances()
   }
 
-  claim if fails ldl.Breakdown { row } { 0 <= row < (old @shape).rows() }
+  claim if fails ldl.Overflow { row } { 0 <= row < (old @shape).rows() }
 
   Factored { shape, factors, .. } = take self
   var values = factors

@@ -6,7 +6,7 @@
 must not panic
 
 import math
-import ./ldl { Breakdown }
+import ./ldl { Overflow }
 import ./shape { Link, Shape }
 
 // A row whose equation still didn't hold after the last correction.
@@ -57,7 +57,7 @@ pub fn Equations.new(take diagonals: List<F64>, take couplings: List<Coupling>) 
 
 // Solves with these equations' factors, and corrects the answer until it satisfies them.
 pub fn Equations.solve(self, shape: Shape, factors: [F64], right_side: [F64]) -> List<F64>
-    fails Breakdown | Unmet {
+    fails Overflow | Unmet {
   require factors.size == shape.slots(), right_side.size == shape.rows()
   require @diagonals.size == shape.rows()
 
@@ -66,7 +66,7 @@ pub fn Equations.solve(self, shape: Shape, factors: [F64], right_side: [F64]) ->
   }
 
   claim if succeeds { @accepts(right_side, result) }
-  claim if fails Breakdown { row } { 0 <= row < shape.rows() }
+  claim if fails Overflow { row } { 0 <= row < shape.rows() }
   claim if fails Unmet { row } { 0 <= row < shape.rows() }
 
   var x = copy right_side, corrections = 0
@@ -166,7 +166,7 @@ inline fn Balance.subtract(edit self, entry: F64, unknown: F64, diagonal: F64) {
 // 1 in a table with ones on its diagonal, where it can't underflow. Any that still do, being far
 // smaller, get their turn in a later correction.
 fn Equations.correct(self, shape: Shape, factors: [F64], balances: [Balance], edit x: [F64])
-    fails Breakdown {
+    fails Overflow {
   require factors.size == shape.slots(), x.size == shape.rows()
   require balances.size == x.size, @diagonals.size == x.size
 
@@ -174,10 +174,10 @@ fn Equations.correct(self, shape: Shape, factors: [F64], balances: [Balance], ed
     every unknown in x { unknown.is_finite() }
   }
 
-  claim if fails Breakdown { row } { 0 <= row < shape.rows() }
+  claim if fails Overflow { row } { 0 <= row < shape.rows() }
 
   if balances.find_where(balance => not balance.miss.is_finite()) is some(row) {
-    fail Breakdown { row }
+    fail Overflow { row }
   }
 
   var step = balances.map(each => if each.miss.abs() > each.rounding { each.miss } else { 0.0 })
@@ -196,7 +196,7 @@ fn Equations.correct(self, shape: Shape, factors: [F64], balances: [Balance], ed
   ldl.solve(shape, factors, edit step)
   for row, change in step {
     x[row] += change.ldexp(scale)
-    if not x[row].is_finite() { fail Breakdown { row } }
+    if not x[row].is_finite() { fail Overflow { row } }
   }
 }
 

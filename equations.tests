@@ -53,7 +53,7 @@ test "an unknown that overflows once it's corrected is refused" {
 
   // Row 1 is just within range, until it gets the 1.7e304 that row 0 should have passed on.
   right_side = [1.7e308, 1e-320 * 1.7976e308]
-  expect line.equations.solve(line.shape, line.factors, right_side) fails Breakdown { row: 1 }
+  expect line.equations.solve(line.shape, line.factors, right_side) fails Overflow { row: 1 }
 }
 
 test "a term that's too large to check is refused as an overflow" {
@@ -62,7 +62,7 @@ test "a term that's too large to check is refused as an overflow" {
   expect not balances[0].is_met()
 
   var x = [1.7e308, 1.7e308]
-  expect line.equations.correct(line.shape, line.factors, balances, edit x) fails Breakdown {
+  expect line.equations.correct(line.shape, line.factors, balances, edit x) fails Overflow {
     row: 0,
   }
 }

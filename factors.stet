@@ -44,7 +44,7 @@ pub fn Table.factor(take self, max_condition: F64 = 1e14) -> Factors fails Probl
     succeeds and identical(result.block, factors) and result.row_of == old @row_of
   }
 
-  claim if (old @block).factor(entries, errors, max_condition) fails Breakdown { row } {
+  claim if (old @block).factor(entries, errors, max_condition) fails Singular { row } {
     fails :not_positive_definite(name) and is_in_row(old @names, old @row_of, name, row)
   }
 
@@ -52,8 +52,8 @@ pub fn Table.factor(take self, max_condition: F64 = 1e14) -> Factors fails Probl
   roundings = @roundings(equations.diagonals)
   spec tunnels = @tunnels.keys()
   Table { names, row_of, block, .. } = take self
-  factored = block.factor(equations, roundings, max_condition) catch breakdown {
-    fail :not_positive_definite(names.key_at(station_in(row_of, breakdown.row)))
+  factored = block.factor(equations, roundings, max_condition) catch singular {
+    fail :not_positive_definite(names.key_at(station_in(row_of, singular.row)))
   }
 
   Factors { names, row_of, block: factored, tunnels: proof_only(tunnels) }
@@ -117,7 +117,7 @@ pub fn Factors.solve_in_order(self, edit values: [F64]) fails Problem {
   }
 
   claim if fails :overflow(name) {
-    @block.solve(by_row(@row_of, old values)) fails Breakdown { row }
+    @block.solve(by_row(@row_of, old values)) fails Overflow { row }
       and is_in_row(@names, @row_of, name, row)
   }
 
@@ -132,7 +132,7 @@ pub fn Factors.solve_in_order(self, edit values: [F64]) fails Problem {
 
   unknowns = @block.solve(by_row(@row_of, values)) catch failure {
     match failure {
-      Breakdown { row } => fail :overflow(@names.key_at(station_in(@row_of, row)))
+      Overflow { row } => fail :overflow(@names.key_at(station_in(@row_of, row)))
       Unmet { row } => fail :too_far_apart(@names.key_at(station_in(@row_of, row)))
     }
   }

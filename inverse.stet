@@ -10,7 +10,7 @@
 must not panic
 
 import cpu/simd512
-import ./ldl { Breakdown }
+import ./ldl { Overflow }
 import ./shape { Shape }
 
 // Columns are worked out a band at a time, one in each lane, so that each entry that's done is read
@@ -26,11 +26,11 @@ data Member { row: Int, multipliers: Lanes = [0.0; lanes], sums: Lanes = [0.0; l
 
 // Replaces the factors by the inverse's entries. It stops at the first column that overflows,
 // before that can spread, and leaves the values half done.
-pub simd fn invert(shape: Shape, edit values: [F64]) fails Breakdown {
+pub simd fn invert(shape: Shape, edit values: [F64]) fails Overflow {
   require values.size == shape.slots()
 
   claim if succeeds { has_variances_from(shape, values, 0) }
-  claim if fails Breakdown { row } { 0 <= row < shape.rows() }
+  claim if fails Overflow { row } { 0 <= row < shape.rows() }
 
   simd512.enable()
 
@@ -103,14 +103,14 @@ inline fn finish_column(
   left: Int,
   column: Int,
   edit members: List<Member>,
-) fails Breakdown {
+) fails Overflow {
   proved require values.size == shape.slots(), 0 <= left <= column < min(left + lanes, shape.rows())
   proved require has_variances_from(shape, values, column + 1)
   proved require are_members_from(shape, members, column + 1)
 
   claim if succeeds { has_variances_from(shape, values, column) }
   claim if succeeds { are_members_from(shape, members, column) }
-  claim if fails Breakdown { row } { row == column }
+  claim if fails Overflow { row } { row == column }
 
   lane = column - left
   var inherited = 0.0
@@ -126,7 +126,7 @@ inline fn finish_column(
   diagonal = shape.slot(column, column)
   variance = 1.0 / values[diagonal] + max(inherited, 0.0)
   if not (inherited.is_finite() and variance.is_finite() and variance > 0.0) {
-    fail Breakdown { row: column }
+    fail Overflow { row: column }
   }
 
   values[diagonal] = variance

@@ -33,7 +33,7 @@ test "an overflow is found in any lane of any band" {
     factors[shape.slot(row, row)] = if row == tiny { 1e-310 } else { 1.0 }
   }
 
-  expect invert(shape, edit factors) fails Breakdown { row } and row == tiny
+  expect invert(shape, edit factors) fails Overflow { row } and row == tiny
 }
 
 // Rows 1 and 2 move almost freely but together, and row 0 depends only on how they differ. So what

@@ -11,83 +11,82 @@ import random
 import cpu/simd512
 import ./shape { Shape }
 
-// The row at which factoring found the equations not to be positive definite, or solving
-// overflowed.
-pub data Breakdown { row: Int }
+// The row to blame for a table that isn't positive definite, or is too nearly singular.
+pub data Singular { row: Int }
+
+// The row at which a number first overflowed, in solving, correcting an answer or inverting.
+pub data Overflow { row: Int }
+
+// The first row whose pivot isn't above zero.
+data BadPivot { row: Int }
 
 // Replaces the table by its factors. If it fails, the values are left half done. roundings[row] is
 // how many rounding errors that row's diagonal may have in it.
 pub fn factor(shape: Shape, edit values: [F64], roundings: [F64], max_condition: F64)
-    fails Breakdown {
+    fails Singular {
   require values.size == shape.slots(), roundings.size == shape.rows()
 
-  claim if fails Breakdown { row } { 0 <= row < shape.rows() }
+  claim if fails Singular { row } { 0 <= row < shape.rows() }
 
   scales = List.filled_by(shape.rows(), row => pivot_of(shape, values, row).sqrt())
-  eliminate(shape, edit values) catch breakdown {
-    check_diagonals(scales, roundings)
-
-    // An earlier pivot that's mere rounding error can spoil this one, and is then the one to name.
-    moved = List.filled_by(breakdown.row, row => scales[row] / pivot_of(shape, values, row))
-    check_magnification(moved, scales[..breakdown.row], max_condition)
-    fail breakdown
-  }
-
-  check_condition(shape, values, scales, roundings, max_condition) catch breakdown {
-    check_diagonals(scales, roundings)
-    fail breakdown
+  if factor_and_test(shape, edit values, scales, roundings, max_condition) is some(symptom) {
+    fail Singular { row: row_to_blame(symptom, shape, values, scales, roundings, max_condition) }
   }
 }
 
-// Fails at a row whose diagonal is above zero but could be mostly error. Such a row can spoil sound
-// ones, and is then the one to name. An error off the diagonal counts for two rows, so this takes
-// the lightest.
-fn check_diagonals(scales: [F64], roundings: [F64]) fails Breakdown {
-  require roundings.size == scales.size
+// How a table showed that it has to be refused. `magnified` has a trial's answer.
+type Symptom = bad_pivot(Int) | trial_overflowed(Int) | magnified(List<F64>)
 
-  claim if fails Breakdown { row } { 0 <= row < scales.size }
-
-  var worst: Int? = none, lightest = F64.infinity()
-  for row, scale in scales {
-    if 0.0 < scale < lightest and roundings[row] * F64.epsilon() > 0.5 {
-      worst = row
-      lightest = scale
-    }
-  }
-
-  if worst is some(row) { fail Breakdown { row } }
-}
-
+// Factors the table, and returns a reason to refuse it if there is one. This alone decides that.
+//
 // Rounding often leaves a singular table with a tiny positive pivot, and no test of that pivot
 // alone can tell, since the error may come from much heavier rows. So this solves a trial right
 // side, and measures how much it's magnified, with the table scaled to have ones on its diagonal.
-fn check_condition(
+fn factor_and_test(
   shape: Shape,
-  factors: [F64],
+  edit values: [F64],
   scales: [F64],
   roundings: [F64],
   max_condition: F64,
-) fails Breakdown {
-  require factors.size == shape.slots(), scales.size == shape.rows(), roundings.size == shape.rows()
+) -> Symptom? {
+  require values.size == shape.slots(), scales.size == shape.rows(), roundings.size == shape.rows()
 
-  claim if fails Breakdown { row } { 0 <= row < shape.rows() }
+  claim if result is some(symptom) { symptom.is_within(shape.rows()) }
+
+  eliminate(shape, edit values) catch pivot { return :bad_pivot(pivot.row) }
 
   // The trial stands for each row's rounding errors. It's uneven, so that two unknowns that move in
   // opposite ways don't quite cancel.
   var rng = random.new(1)
   var x = List.filled_by(scales.size, row => trial_error(scales[row], roundings[row], edit rng))
-  solve_with_worst_signs(shape, factors, edit x)
-  check_magnification(x, scales, max_condition)
+  solve_with_worst_signs(shape, values, edit x) catch overflow {
+    return :trial_overflowed(overflow.row)
+  }
+
+  if is_magnified(x, scales, max_condition) { return :magnified(x) }
 
   // Earlier rows can still nearly cancel, but the answer then shows which way each one moves. So a
   // second trial pushes each that way (Hager). A survey of heights has no need of it.
-  if x.all(moved => moved >= 0.0) { return }
+  if x.all(moved => moved >= 0.0) { return none }
   for row, scale in scales {
     x[row] = trial_error(scale, roundings[row], edit rng).copysign(x[row])
   }
 
-  solve(shape, factors, edit x)
-  check_magnification(x, scales, max_condition)
+  solve(shape, values, edit x) catch overflow { return :trial_overflowed(overflow.row) }
+  if is_magnified(x, scales, max_condition) { :magnified(x) } else { none }
+}
+
+// Whether a trial's answer has moved any row too far.
+fn is_magnified(x: [F64], scales: [F64], max_condition: F64) -> Bool {
+  require x.size == scales.size
+
+  claim not result or x.size > 0
+
+  for row, scale in scales {
+    if not (x[row] * scale).abs() <= max_condition { return true }
+  }
+
+  false
 }
 
 fn trial_error(scale: F64, roundings: F64, edit rng: random.Rng) -> F64 {
@@ -96,10 +95,10 @@ fn trial_error(scale: F64, roundings: F64, edit rng: random.Rng) -> F64 {
 
 // Solves for errors of the given sizes. Each gets the sign of what the rows above pass on to it, so
 // that a row with a tiny pivot is never left with almost nothing to magnify (as in LINPACK).
-simd fn solve_with_worst_signs(shape: Shape, factors: [F64], edit x: [F64]) fails Breakdown {
+simd fn solve_with_worst_signs(shape: Shape, factors: [F64], edit x: [F64]) fails Overflow {
   require factors.size == shape.slots(), x.size == shape.rows()
 
-  claim if fails Breakdown { row } { 0 <= row < shape.rows() }
+  claim if fails Overflow { row } { 0 <= row < shape.rows() }
 
   for row in 0..x.size {
     passed_on = from_rows_above(shape, factors, x, row)
@@ -109,23 +108,69 @@ simd fn solve_with_worst_signs(shape: Shape, factors: [F64], edit x: [F64]) fail
   finish_solving(shape, factors, edit x)
 }
 
-// Fails if a trial's answer has been magnified too much. It names the row that moved most, since
-// rounding passes some of a loose part's movement on to sound rows.
-fn check_magnification(x: [F64], scales: [F64], max_condition: F64) fails Breakdown {
-  require x.size == scales.size
+// Chooses the row to name, once a table is refused. A faulty row spoils sound ones, so it needn't
+// be the one where the symptom showed.
+fn row_to_blame(
+  symptom: Symptom,
+  shape: Shape,
+  values: [F64],
+  scales: [F64],
+  roundings: [F64],
+  max_condition: F64,
+) -> Int {
+  require values.size == shape.slots(), scales.size == shape.rows(), roundings.size == shape.rows()
+  proved require symptom.is_within(shape.rows())
 
-  claim if fails Breakdown { row } { 0 <= row < x.size }
+  claim 0 <= result < shape.rows()
 
-  var worst: Int? = none, limit = max_condition
+  if row_of_mere_error(scales, roundings) is some(row) { return row }
+  match symptom {
+    :trial_overflowed(row) => row
+    :magnified(x) => most_moved(x, scales)
+    // An earlier pivot that's mere rounding error can spoil this one.
+    :bad_pivot(row) => {
+      x = List.filled_by(row, earlier => scales[earlier] / pivot_of(shape, values, earlier))
+      if is_magnified(x, scales[..row], max_condition) { most_moved(x, scales[..row]) } else { row }
+    }
+  }
+}
+
+// A diagonal is mere error if its errors could be more than this share of it, and so outweigh the
+// rest. The share can't be 1, since rounding.stet caps what a leg leaves behind at just that.
+const mere_error_share = 0.5
+
+// Returns a row whose diagonal is above zero but could be mere error. An error off the diagonal
+// counts for two rows, so this takes the lightest.
+fn row_of_mere_error(scales: [F64], roundings: [F64]) -> Int? {
+  require roundings.size == scales.size
+
+  claim if result is some(row) { 0 <= row < scales.size }
+
+  var found: Int? = none, lightest = F64.infinity()
   for row, scale in scales {
-    moved = (x[row] * scale).abs()
-    if not moved <= limit {
-      worst = row
-      limit = moved
+    if 0.0 < scale < lightest and roundings[row] * F64.epsilon() > mere_error_share {
+      found = row
+      lightest = scale
     }
   }
 
-  if worst is some(row) { fail Breakdown { row } }
+  found
+}
+
+// Returns the row that a trial's answer moves most, or the first in a tie. Rounding passes some of
+// a loose part's movement on to sound rows, so the first that moves too far may be one of those.
+fn most_moved(x: [F64], scales: [F64]) -> Int {
+  require x.size == scales.size
+  proved require x.size > 0
+
+  claim 0 <= result < x.size
+
+  var most = 0
+  for row, scale in scales {
+    if (x[row] * scale).abs() > (x[most] * scales[most]).abs() { most = row }
+  }
+
+  most
 }
 
 // Long rows are factored several at a time, one in each lane, so that each row above is read once
@@ -135,10 +180,10 @@ const lanes = 16
 // One column of those rows.
 type Lanes = [F64; lanes]
 
-simd fn eliminate(shape: Shape, edit values: [F64]) fails Breakdown {
+simd fn eliminate(shape: Shape, edit values: [F64]) fails BadPivot {
   require values.size == shape.slots()
 
-  claim if fails Breakdown { row } { 0 <= row < shape.rows() }
+  claim if fails BadPivot { row } { 0 <= row < shape.rows() }
 
   // Left to itself, the compiler may not make a version for AVX-512, which is about 10% faster.
   simd512.enable()
@@ -177,7 +222,7 @@ inline fn factor_panel(
   top: Int,
   left: Int,
   edit panel: List<Lanes>,
-) fails Breakdown {
+) fails BadPivot {
   require values.size == shape.slots(), 0 <= left <= top <= shape.rows() - lanes
   proved require is_panel(shape, top, left)
 
@@ -213,7 +258,7 @@ inline fn factor_panel(
 
     reduce_column(edit panel[..=row - left], off_diagonal(shape, values, row))
     pivot = panel[row - left][lane]
-    if not pivot > 0.0 { fail Breakdown { row } }
+    if not pivot > 0.0 { fail BadPivot { row } }
     values[shape.slot(row, row)] = pivot
   }
 }
@@ -251,7 +296,7 @@ inline fn reduce_column(edit panel: [Lanes], entries: [F64]) {
 }
 
 // Factors a row, given that those above it are done.
-inline fn factor_row(shape: Shape, edit values: [F64], row: Int) fails Breakdown {
+inline fn factor_row(shape: Shape, edit values: [F64], row: Int) fails BadPivot {
   proved require values.size == shape.slots(), 0 <= row < shape.rows()
 
   claim changes_only_rows(shape, old values, values, row, row + 1)
@@ -274,7 +319,7 @@ inline fn factor_row(shape: Shape, edit values: [F64], row: Int) fails Breakdown
     values[at] = multiplier
   }
 
-  if not pivot > 0.0 { fail Breakdown { row } }
+  if not pivot > 0.0 { fail BadPivot { row } }
   values[shape.slot(row, row)] = pivot
 }
 
@@ -292,14 +337,14 @@ inline fn first_shared_column(shape: Shape, row: Int, earlier: Int) -> Int {
 
 // Replaces a right side, given by row, with the solution. It stops at the first row that overflows,
 // since zero times infinity is NaN, which would spread to rows that have nothing to do with it.
-pub simd fn solve(shape: Shape, factors: [F64], edit x: [F64]) fails Breakdown {
+pub simd fn solve(shape: Shape, factors: [F64], edit x: [F64]) fails Overflow {
   require factors.size == shape.slots(), x.size == shape.rows()
 
   claim if succeeds {
     every unknown in x { unknown.is_finite() }
   }
 
-  claim if fails Breakdown { row } { 0 <= row < shape.rows() }
+  claim if fails Overflow { row } { 0 <= row < shape.rows() }
 
   for row in 0..x.size { x[row] += from_rows_above(shape, factors, x, row) }
   finish_solving(shape, factors, edit x)
@@ -314,19 +359,19 @@ inline fn from_rows_above(shape: Shape, factors: [F64], x: [F64], row: Int) -> F
 }
 
 // Solves with D and L', once L is done.
-inline fn finish_solving(shape: Shape, factors: [F64], edit x: [F64]) fails Breakdown {
+inline fn finish_solving(shape: Shape, factors: [F64], edit x: [F64]) fails Overflow {
   proved require factors.size == shape.slots(), x.size == shape.rows()
 
   claim if succeeds {
     every unknown in x { unknown.is_finite() }
   }
 
-  claim if fails Breakdown { row } { 0 <= row < shape.rows() }
+  claim if fails Overflow { row } { 0 <= row < shape.rows() }
 
   // An overflow with L has only spread to later rows, so this still finds where it began.
   for row in 0..x.size {
     x[row] /= pivot_of(shape, factors, row)
-    if not x[row].is_finite() { fail Breakdown { row } }
+    if not x[row].is_finite() { fail Overflow { row } }
   }
 
   for row in reverse 0..x.size {
@@ -334,7 +379,7 @@ inline fn finish_solving(shape: Shape, factors: [F64], edit x: [F64]) fails Brea
 
     entries = off_diagonal(shape, factors, row)
     known = x[row]
-    if not known.is_finite() { fail Breakdown { row } }
+    if not known.is_finite() { fail Overflow { row } }
     subtract_multiple(edit x[row - entries.size..row], entries, known)
   }
 }
@@ -369,6 +414,14 @@ inline fn pivot_of(shape: Shape, values: [F64], row: Int) -> F64 {
   proved require values.size == shape.slots(), 0 <= row < shape.rows()
 
   values[shape.slot(row, row)]
+}
+
+// Whether a symptom is one that a table with this many rows could have.
+spec fn Symptom.is_within(self, rows: Int) -> Bool {
+  match self {
+    :bad_pivot(row) | :trial_overflowed(row) => 0 <= row < rows
+    :magnified(x) => x.size == rows > 0
+  }
 }
 
 // Whether there are enough rows from `top` for a panel, and none of them begins before `left`.

@@ -46,7 +46,7 @@ test "a bad pivot is found in any lane of a panel, and after the last panel" {
   row = each(0..35)
   var values = any_values(shape, edit rng)
   values[shape.slot(row, row)] = 0.0
-  expect factor(shape, edit values, List.filled(35, 1.0), 1e14) fails Breakdown { row: found }
+  expect factor(shape, edit values, List.filled(35, 1.0), 1e14) fails Singular { row: found }
     and found == row
 }
 

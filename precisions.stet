@@ -24,7 +24,7 @@ pub fn Factors.precisions(take self) -> Precisions fails Problem {
   // The figures are those of these factors' block, with each station in the same row. Nothing is
   // refused but an overflow, at the station where that showed.
   claim if fails problem { problem is :overflow(_) }
-  claim if (old @block).invert() fails Breakdown { row } {
+  claim if (old @block).invert() fails Overflow { row } {
     fails :overflow(name) and is_in_row(old @names, old @row_of, name, row)
   }
 
@@ -45,8 +45,8 @@ pub fn Factors.precisions(take self) -> Precisions fails Problem {
 
   tunnels = @recover_tunnels()
   Factors { names, row_of, block, .. } = take self
-  inverse = block.invert() catch breakdown {
-    fail :overflow(names.key_at(station_in(row_of, breakdown.row)))
+  inverse = block.invert() catch overflow {
+    fail :overflow(names.key_at(station_in(row_of, overflow.row)))
   }
 
   for link in tunnels {

@@ -13,7 +13,7 @@ must terminate
 import ./block { Block, Factored, is_linked }
 import ./equations { Unmet }
 import ./layout { Layout, is_layout, try_renumbering }
-import ./ldl { Breakdown }
+import ./ldl { Overflow, Singular }
 import ./pace { Pace }
 import ./rounding { Entry, Losses, StruckEnd }
 import ./shape {
