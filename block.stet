@@ -144,17 +144,18 @@ pub fn Block.equations(self, row_of: [u32], links: [Link]) -> Equations {
   claim result.diagonals.size == row_of.size and result.couplings.size == links.size
   claim every row, diagonal in result.diagonals { identical(diagonal, @get(row, row)) }
   claim every at, link in links {
-    result.couplings[at].rows == Link { a: row_of[link.a], b: row_of[link.b] }
+    result.couplings[at].row_a == row_of[link.a]
+      and result.couplings[at].row_b == row_of[link.b]
       and identical(result.couplings[at].value, @between(row_of, link.a, link.b))
   }
 
   // Finding every row first lets the processor wait for many reads at once.
   var couplings = List.filled_by(links.size, at => {
-    Coupling { rows: Link { a: row_of[links[at].a], b: row_of[links[at].b] }, value: 0.0 }
+    Coupling { row_a: row_of[links[at].a], row_b: row_of[links[at].b], value: 0.0 }
   })
 
   for edit coupling in couplings {
-    (row, column) = lower(coupling.rows.a, coupling.rows.b)
+    (row, column) = lower(coupling.row_a, coupling.row_b)
     coupling.value = @get(row, column)
   }
 

@@ -7,7 +7,7 @@ must not panic
 
 import math
 import ./ldl { Overflow }
-import ./shape { Link, Shape }
+import ./shape { Shape }
 
 // A row whose equation still didn't hold after the last correction.
 pub data Unmet { row: Int }
@@ -21,8 +21,8 @@ const smallest = 5e-324
 // No F64 times the root of another is below 2 to this power.
 const lowest_scale = -1612
 
-// An entry off the diagonal.
-pub data Coupling { rows: Link, value: F64 }
+// A tunnel's entry, with the rows of its link's stations `a` and `b`. Either row may be the later.
+pub data Coupling { row_a: u32, row_b: u32, value: F64 }
 
 pub type Equations {
   pub readonly diagonals: List<F64>,
@@ -41,8 +41,8 @@ pub fn Equations.new(take diagonals: List<F64>, take couplings: List<Coupling>) 
 
   var pulls = List.filled(diagonals.size, 0.0)
   for coupling in couplings {
-    pulls[coupling.rows.a] += coupling.value.abs()
-    pulls[coupling.rows.b] += coupling.value.abs()
+    pulls[coupling.row_a] += coupling.value.abs()
+    pulls[coupling.row_b] += coupling.value.abs()
   }
 
   // A station that isn't fixed has a diagonal that equals its pull, but for rounding.
@@ -131,7 +131,7 @@ fn Equations.balances(self, right_side: [F64], x: [F64]) -> List<Balance> {
   })
 
   for coupling in @couplings {
-    (a, b) = (coupling.rows.a, coupling.rows.b)
+    (a, b) = (coupling.row_a, coupling.row_b)
     balances[a].subtract(coupling.value, x[b], @diagonals[a])
     balances[b].subtract(coupling.value, x[a], @diagonals[b])
   }
@@ -230,5 +230,5 @@ pub spec fn Equations.accepts(self, right_side: [F64], x: [F64]) -> Bool {
 }
 
 pub spec fn are_within(couplings: [Coupling], rows: Int) -> Bool {
-  every coupling in couplings { coupling.rows.a < rows and coupling.rows.b < rows }
+  every coupling in couplings { coupling.row_a < rows and coupling.row_b < rows }
 }

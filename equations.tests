@@ -1,3 +1,5 @@
+import ./shape { Link }
+
 // A line of rows that's fixed at row 0, with the factors of its equations.
 data Line { shape: Shape, factors: List<F64>, equations: Equations }
 
@@ -6,11 +8,11 @@ fn Line.new(fixed_by: F64, legs: [F64]) -> Line {
   diagonals[0] = fixed_by
   for at, weight in legs {
     for row in [at, at + 1] { diagonals[row] += weight }
-    couplings.push(Coupling { rows: Link { a: u32(at), b: u32(at + 1) }, value: -weight })
+    couplings.push(Coupling { row_a: u32(at), row_b: u32(at + 1), value: -weight })
   }
 
-  shape =
-    Shape.covering(List.filled_by(diagonals.size, row => u32(row)), couplings.map(c => c.rows))
+  links = couplings.map(coupling => Link { a: coupling.row_a, b: coupling.row_b })
+  shape = Shape.covering(List.filled_by(diagonals.size, row => u32(row)), links)
   var factors = List.filled(shape.slots(), 0.0)
   for row, diagonal in diagonals { factors[shape.slot(row, row)] = diagonal }
   for at, weight in legs { factors[shape.slot(at + 1, at)] = -weight }

@@ -14,7 +14,8 @@ pub type Factors {
   claim is_numbering(@row_of)
   claim are_tunnels(@row_of, @block.shape, @tunnels) and @tunnels.all_distinct(link => link)
   claim @block.equations.couplings.size == @tunnels.size and every at, link in @tunnels {
-    @block.equations.couplings[at].rows == Link { a: @row_of[link.a], b: @row_of[link.b] }
+    @block.equations.couplings[at].row_a == @row_of[link.a]
+      and @block.equations.couplings[at].row_b == @row_of[link.b]
   }
 
 // Overwrites the block with its factors, which uses the table up. A caller that goes on using the

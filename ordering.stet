@@ -54,10 +54,10 @@ pub fn moved_last(row_of: [u32], is_marked: [Bool]) -> List<u32> {
 
   claim result.size == row_of.size and is_numbering(result)
 
+  // Adding the number of rows puts a marked station's row beyond every other.
   var order = List.filled_by(row_of.size, station => u32(station))
-  order.sort_by_int(
-    station => -Int(row_of[station]) - if is_marked[station] { row_of.size } else { 0 }
-  )
+  order.sort_by_int(station => row_of[station] + if is_marked[station] { row_of.size } else { 0 })
+  order.reverse()
   rows_from_last(order)
 }
 

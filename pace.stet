@@ -51,15 +51,18 @@ pub fn Pace.note_tunnel(edit self, tunnels: Size) {
 }
 
 pub fn Pace.note_widening(edit self, extra: Size) {
-  require @widened_by + extra <= 1 << 56
+  // The total has to fit its type. It always does, since it's never more than the block's slots.
+  require @widened_by + extra <= Size.largest()
 
   @widened_by += extra
 }
 
 pub fn Pace.note_narrowing(edit self, spare: Size) { @widened_by = max(@widened_by - spare, 0) }
 
+// Notes a try at renumbering, whether or not it's accepted.
 pub fn Pace.note_try(edit self, tunnels: Size) {
-  claim @widened_by <= 0
+  // A table relies on this to keep `widened_by` within its block, which a try may shrink.
+  claim @widened_by == 0
 
   @widened_by = 0
   if @tries_left == burst { @earning_from = tunnels }

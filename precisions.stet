@@ -77,7 +77,7 @@ fn Factors.recover_tunnels(self) -> Set<Link> {
   for at, coupling in @block.equations.couplings {
     invariant tunnels.keys() == @tunnels[..at]
 
-    tunnels.add(Link { a: id_in[coupling.rows.a], b: id_in[coupling.rows.b] })
+    tunnels.add(Link { a: id_in[coupling.row_a], b: id_in[coupling.row_b] })
   }
 
   tunnels

@@ -5,8 +5,14 @@
 
 must not panic
 
-// Two different stations, or two different rows, in either order.
+// Two stations, by their ids. Laying out and ordering take them in either order, but a table keeps
+// only links from `link_of`.
 pub data Link { a: u32, b: u32 }
+
+// Puts the lower id first, so that a tunnel is the same key from either end.
+pub fn link_of(first: u32, second: u32) -> Link {
+  Link { a: min(first, second), b: max(first, second) }
+}
 
 // Stations and rows are numbered in 32 bits.
 pub const max_rows = 0xffff_ffff

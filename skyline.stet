@@ -17,8 +17,8 @@ import ./ldl { Overflow, Singular }
 import ./pace { Pace }
 import ./rounding { Entry, Losses, StruckEnd }
 import ./shape {
-  Link, Shape, are_among, fill_has_a_slot, is_filled, is_needed, is_numbering, length_needed, lower,
-  max_rows, slots_add_up, tight_is_smallest,
+  Link, Shape, are_among, fill_has_a_slot, is_filled, is_needed, is_numbering, length_needed,
+  link_of, lower, max_rows, slots_add_up, tight_is_smallest,
 }
 
 pub type Problem =
@@ -235,10 +235,6 @@ fn Table.writable_entry(self, a: Str, b: Str) -> (Entry, Int, Int) fails Problem
 
 fn id_of(names: Set<Text>, name: Str) -> u32 fails Problem {
   u32(names.position(name) else fail :unknown_station(name))
-}
-
-fn link_of(first: u32, second: u32) -> Link {
-  Link { a: min(first, second), b: max(first, second) }
 }
 
 // A tunnel with one station at both ends is a slip, and its entry would land on the diagonal.
