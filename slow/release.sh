@@ -30,9 +30,13 @@ for call in $calls; do
 done
 release every_call < "$package/slow/every_call.stet"
 
-awk '/^```/ { is_code = /stet/; next } is_code' "$package/README.md" > example.stet
-release example < example.stet
-sed -n 's|.*Console.print.*  // ||p' example.stet | diff - example.out
+# Prints README.md's block of this kind.
+readme_block() {
+  awk -v kind="$1" '/^```/ { is_inside = $0 == "```" kind; next } is_inside' "$package/README.md"
+}
+
+readme_block stet | release example
+readme_block text | diff - example.out
 
 release demo < "$package/demo/main.stet"
 (cd "$package" && stet run demo/main.stet) | diff - demo.out
