@@ -120,13 +120,11 @@ pub fn Losses.roundings(self, own_entries: [F64], links: [Link]) -> List<F64> {
 
   claim result.size == own_entries.size
 
-  var charges = List.filled_by(own_entries.size, id => Charge.new(@by_station[id], own_entries[id]))
-  for at, link in links {
-    share = @by_tunnel[at].share_between(own_entries[link.a], own_entries[link.b])
-    for id in [link.a, link.b] { charges[id].add_tunnel(share) }
+  var roundings = @assumed_roundings(own_entries, links)
+  for id, share in @lost_shares(own_entries, links) {
+    roundings[id] = max(roundings[id], share / F64.epsilon())
   }
 
-  var roundings = charges.map(charge => max(charge.lost_roundings(), charge.assumed_roundings()))
   for id, amount in @inherited {
     roundings[id] = max(roundings[id], amount / own_entries[id] / F64.epsilon())
   }
@@ -134,37 +132,55 @@ pub fn Losses.roundings(self, own_entries: [F64], links: [Link]) -> List<F64> {
   roundings
 }
 
-// The tallies of all the entries in one station's equation, as shares of its own entry.
-data Charge { entries: F64, lost: F64, size: F64 }
+// Returns what's been lost from each station's entries, as a share of its own.
+fn Losses.lost_shares(self, own_entries: [F64], links: [Link]) -> List<F64> {
+  proved require own_entries.size == @by_station.size, links.size == @by_tunnel.size
+  proved require are_among(links, own_entries.size)
 
-fn Charge.new(tally: Tally, own: F64) -> Charge {
-  Charge {
-    entries: 1.0,
-    lost: tally.lost.abs() / own,
-    size: max(coarseness(own), tally.set_size / own),
+  claim result.size == own_entries.size
+
+  var shares = List.filled_by(own_entries.size, id => @by_station[id].lost.abs() / own_entries[id])
+  for at, tally in @by_tunnel {
+    if tally.lost == 0.0 { continue }
+    link = links[at]
+    share = share_of_both(tally.lost.abs(), own_entries[link.a], own_entries[link.b])
+    for id in [link.a, link.b] { shares[id] += share }
   }
+
+  shares
 }
 
-fn Charge.add_tunnel(edit self, share: Tally) {
-  @entries += 1.0
-  @lost += share.lost
-  @size = max(@size, share.set_size)
+// Returns how many roundings each station is allowed for sums that the caller made.
+fn Losses.assumed_roundings(self, own_entries: [F64], links: [Link]) -> List<F64> {
+  proved require own_entries.size == @by_station.size, links.size == @by_tunnel.size
+  proved require are_among(links, own_entries.size)
+
+  claim result.size == own_entries.size
+
+  var counts = List.filled(own_entries.size, 1.0)
+  var sizes = List.filled_by(own_entries.size, id => {
+    max(coarseness(own_entries[id]), @by_station[id].set_size / own_entries[id])
+  })
+
+  for at, link in links {
+    for id in [link.a, link.b] { counts[id] += 1.0 }
+
+    // An ordinary tunnel has nothing to add, and is spared the time that roots take.
+    (tally, own_a, own_b) = (@by_tunnel[at], own_entries[link.a], own_entries[link.b])
+    if tally.lost == 0.0 and tally.set_size <= min(own_a, own_b) { continue }
+    size = share_of_both(tally.set_size, own_a, own_b)
+    for id in [link.a, link.b] { sizes[id] = max(sizes[id], size) }
+  }
+
+  // A rounding of a larger value counts as that many ordinary ones.
+  for id, size in sizes { counts[id] *= size }
+  counts
 }
 
-fn Charge.lost_roundings(self) -> F64 { @lost / F64.epsilon() }
-
-fn Charge.assumed_roundings(self) -> F64 { @entries * @size }
-
-// Returns a tunnel's tally as a share of its stations' own entries, which is the same for both. An
-// ordinary tunnel has nothing to add, and is spared the roots.
-fn Tally.share_between(self, one_own: F64, other_own: F64) -> Tally {
-  lighter = min(one_own, other_own)
-  is_ordinary = @lost == 0.0 and @set_size <= lighter
-  if is_ordinary or lighter <= 0.0 { return Tally {} }
-  Tally {
-    lost: @lost.abs() / one_own.sqrt() / other_own.sqrt(),
-    set_size: @set_size / one_own.sqrt() / other_own.sqrt(),
-  }
+// Returns an amount in a tunnel's entry as a share of its stations' own entries, which counts for
+// both. It's zero if either isn't positive, or the other station could be blamed for that.
+fn share_of_both(amount: F64, own_a: F64, own_b: F64) -> F64 {
+  if min(own_a, own_b) <= 0.0 { 0.0 } else { amount / own_a.sqrt() / own_b.sqrt() }
 }
 
 // How many times larger a share of this number one rounding is than usual. The very smallest
