@@ -30,6 +30,7 @@ None.
 - A value or a right side that's infinite or NaN is refused.
 - A call with two slips is refused for a station before a tunnel, and for either before a number. Of two
   unknown names, it's the first. Of two bad numbers in a right side, it's the earlier in `stations()`.
+  In a list of tunnels, the first bad pair decides.
 - If a strike would overflow an own entry, the refusal names that entry, or if both would overflow, that
   of the station that I named first.
 - If a tunnel's variance of the difference overflows and no station's variance does, the refusal names
@@ -47,8 +48,8 @@ None.
 - The try that `add_tunnels` makes counts as one, and is made however many came before. The list's new
   tunnels first earn tries back, as if they'd been added one by one. If it then widens, that counts as
   widening since the last try.
-- The slots that a strike gives back are taken off the widening since the last try, down to none, and
-  tunnels grow only by what's added less what's struck out.
+- A strike neither uses a try nor earns one. The slots that it gives back are taken off the widening
+  since the last try, down to none, and tunnels grow only by what's added less what's struck out.
 
 ### What counts toward `max_condition`
 Each of these counts until the entry is `set` again. So of two tables that hold the same values, one can

@@ -183,7 +183,7 @@ the standard library's claims, including a few that it only assumes, such as tha
 - `solve` and `solve_in_order` put each station's right side in that station's row, and return that
   row's answer under its name. Every answer is finite, because that's checked on every call. A refused
   right side is left as it was.
-- When `factor` or `solve_in_order` fails, it names the station of the row where the trouble showed.
+- When `factor` or `solve_in_order` fails, it names the station of the row that the arithmetic blames.
 - The factors keep a copy of every station's and tunnel's entry. Each answer is checked against those
   before it's returned, unless a bound on its errors says that there's no need.
 
